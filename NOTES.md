@@ -1,0 +1,13 @@
+# Notes
+## Open questions
+- **What is a "reversible" style?** SPEC.md doesn't say. Here it's one in which no two numbers of its range share a label. Other styles can still be declared and written, and reading a shared label fails with the numbers that share it.
+- **What if a fallback's label is also the label of a number in the range?** Binary from 0 to 255 writes both 8 and 1000 as "1000". SPEC.md promises that the range reads back, so `read` gives 8, and `readings` gives both.
+- **How long may a label get?** SPEC.md says "any integer", but the largest one is exabytes of daggers. A number that needs more than `max_symbols` symbols counts as one that the style can't express.
+
+## Rules that must always hold
+1. Every integer gets a label. A number that my style can't express is written by its fallback, and no other number is.
+2. Within a reversible style's range, every number reads back as itself.
+3. A label is only read as a number that the style writes in exactly that way, so "IIII" and "007" are refused.
+4. If two numbers in the range share a label, I'm told, and never handed just one of them.
+5. A style is suggested for my list only if it reproduces every label.
+6. A multilevel label reads back as the numbers that it was built from, or is refused.
