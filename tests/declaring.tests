@@ -1,0 +1,29 @@
+import counters { Range, Style, StyleError }
+
+test "a system needs enough symbols" {
+  expect Style("s", :positional(["0"])) fails :too_few_symbols(2)
+  expect Style("s", :alphabetic(["a"])) fails :too_few_symbols(2)
+  expect Style("s", :symbolic([])) fails :too_few_symbols(1)
+  expect Style("s", :additive([])) fails :too_few_symbols(1)
+}
+
+test "symbols can't be empty or repeated" {
+  expect Style("s", :positional(["0", ""])) fails :empty_symbol
+  expect Style("s", :additive([(0, ""), (1, "I")])) fails :empty_symbol
+  expect Style("s", :alphabetic(["a", "b", "a"])) fails :repeated_symbol("a")
+  expect Style("s", :additive([(0, "I"), (1, "I")])) fails :repeated_symbol("I")
+}
+
+test "weights can't be negative or repeated" {
+  expect Style("s", :additive([(1, "I"), (-5, "V")])) fails :negative_weight(-5)
+  expect Style("s", :additive([(1, "I"), (5, "V"), (1, "J")])) fails :repeated_weight(1)
+  expect Style("s", :additive([(0, "N"), (0, "Z")])) fails :repeated_weight(0)
+}
+
+test "the options are checked" {
+  expect Style("s", :symbolic(["*"]), Range { from: 2, to: 1 }) fails :empty_range
+  expect Style("s", :symbolic(["*"]), negative: "") fails :empty_negative_sign
+  expect Style("s", :symbolic(["*"]), max_symbols: 0) fails :no_room_for_symbols
+}
+
+expect "{StyleError.too_few_symbols(2)}" == "this system needs at least 2 symbols"
