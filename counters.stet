@@ -5,6 +5,7 @@ pub module
 import ./notation { Kind, Notation, Symbol, Weight }
 
 part declaring
+part presets
 part writing
 
 // A way of numbering a list. Declare one with Style.new.
