@@ -57,3 +57,67 @@ pub fn Notation.spell(self, number: u64, max_symbols: Int) -> Text? {
 
   spelling
 }
+
+// Undoes peel. Returns none if no number is spelled by attaching this symbol to that spelling, as
+// with a leading zero or a fourth I.
+fn Notation.attach(self, peeled: Peeled) -> u64? {
+  require peeled.index < @symbols.size
+
+  count = i128(@symbols.size)
+  rest = i128(peeled.rest)
+  number = try u64.of(match @kind {
+    :positional => rest * count + peeled.index
+    :alphabetic => rest * count + peeled.index + 1
+    :symbolic => if rest == 0 { i128(peeled.index) + 1 } else { rest + count }
+    :additive => rest + @weights[peeled.index]
+  })
+
+  if number > 0 and @peel(number) == peeled { number } else { none }
+}
+
+// Says that the innermost `size` bytes of a text are the spelling of `number`.
+data Partial { size: Size, number: u64 }
+
+// Accounts for one more symbol of the text, if it's this one.
+fn Notation.advance(self, text: [u8], partial: Partial, index: Size) -> Partial? {
+  require index < @symbols.size, partial.size <= text.size
+
+  symbol = @symbols[index]
+  is_next = if @peels_from_end() {
+    text[partial.size..].starts_with(symbol)
+  } else {
+    text[..text.size - partial.size].ends_with(symbol)
+  }
+
+  if not is_next { return none }
+  number = try @attach(Peeled { index, rest: partial.number })
+  Partial { size: partial.size + symbol.size, number }
+}
+
+// Returns every number up to `largest` that the text spells. There can be several, as "ll" is one
+// Welsh letter or two, so this follows every way of splitting the text into symbols.
+//
+// If no spelling is shared, there's at most one partial reading for each byte. Otherwise there can
+// be exponentially many, and this returns none once there are more than max_splits extra ones.
+pub fn Notation.find(self, text: [u8], largest: u64, max_splits: Size) -> List<u64>? {
+  var partials: List<Partial> = [Partial { size: 0, number: 0 }], done = 0
+  while done < partials.size {
+    if done > text.size + max_splits { return none }
+    partial = partials[done]
+    for index in 0..@symbols.size {
+      if @advance(text, partial, index) is some(longer) and longer.number <= largest {
+        partials.push(longer)
+      }
+    }
+
+    done += 1
+  }
+
+  var numbers = List<u64>()
+  if @zero is some(symbol) and symbol.bytes == text { numbers.push(0) }
+  for partial in partials {
+    if partial.size == text.size and partial.number > 0 { numbers.push(partial.number) }
+  }
+
+  numbers
+}

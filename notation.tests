@@ -29,3 +29,33 @@ test "a spelling stops at the limit on its symbols" {
   expect stars.spell(3, 3) == "***"
   expect stars.spell(each(4, 0xffff_ffff_ffff_ffff), 3) is none
 }
+
+const no_limit: u64 = 0xffff_ffff_ffff_ffff
+
+test "only a canonical spelling is found" {
+  binary = plain(:positional, ["0", "1"])
+  expect binary.find("110", no_limit, 0) == [6]
+  expect binary.find(each("", "0110", "12", "1".repeat(65)), no_limit, 0) == []
+  expect plain(:symbolic, ["*", "†"]).find("††", no_limit, 0) == [4]
+  expect plain(:symbolic, ["*", "†"]).find("*†", no_limit, 0) == []
+  expect coins().find("FFT", no_limit, 0) == [13]
+  expect coins().find("-", no_limit, 0) == [0]
+  expect coins().find(each("TF", "TT", "F-"), no_limit, 0) == []
+}
+
+test "every number that shares a spelling is found" {
+  welsh = plain(:alphabetic, ["l", "ll", "m"])
+  expect welsh.find("ll", no_limit, 9) == [2, 4]
+  expect welsh.find("ll", 3, 9) == [2]
+}
+
+test "the search gives up on a text with too many splits" {
+  expect plain(:alphabetic, ["a", "aa"]).find("a".repeat(60), no_limit, 1000) is none
+}
+
+test "symbols that overlap but never collide need no extra splits" (number: u64) {
+  notation = plain(:alphabetic, ["a", "ab", "bb"])
+  if notation.spell(number, 64) is some(text) {
+    expect notation.find(text, no_limit, 0) == [number]
+  }
+}
