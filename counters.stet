@@ -6,6 +6,7 @@ import ./notation { Kind, Notation, Symbol, Weight }
 
 part declaring
 part presets
+part reading
 part writing
 
 // A way of numbering a list. Declare one with Style.new.
@@ -24,4 +25,4 @@ pub data Range { from: Int = Int.min_value(), to: Int = Int.max_value() }
 pub fn Range.has(self, number: Int) -> Bool { @from <= number <= @to }
 
 // How one style in a chain of fallbacks writes numbers.
-type Tier { notation: Notation, range: Range, negative: Symbol, max_symbols: Int }
+type Tier { notation: Notation, range: Range, negative: Symbol, max_symbols: Int, max_splits: Size }

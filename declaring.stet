@@ -45,6 +45,8 @@ StyleError is Shown {
 //   one, such numbers are written in decimal.
 // - A number that takes more than max_symbols symbols goes to the fallback too, since a large one
 //   would otherwise fill the memory with repeats.
+// - Symbols such as "a" and "aa" can split a label in exponentially many ways. Reading gives up
+//   after max_splits steps more than an unambiguous label could need.
 pub fn Style.new(
   name: Str,
   system: System,
@@ -52,12 +54,14 @@ pub fn Style.new(
   fallback: Style? = none,
   negative: Str = "-",
   max_symbols: Int = 1000,
+  max_splits: Size = 100_000,
 ) -> Style fails StyleError {
   own = Tier {
     notation: system.notation(),
     range: range else system.natural_range(),
     negative: Symbol.of(negative) else fail :empty_negative_sign,
     max_symbols,
+    max_splits,
   }
 
   if own.range.from > own.range.to { fail :empty_range }

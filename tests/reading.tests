@@ -1,0 +1,76 @@
+import counters { Range, Style, decimal, footnotes, lower_alpha, upper_roman }
+
+test "every Roman numeral reads back" {
+  expect upper_roman.is_reversible_over(Range { from: -5, to: 4005 })
+}
+
+test "any number reads back from the common styles" (number: Int) {
+  for style in [
+    decimal,
+    counters.lower_roman,
+    upper_roman,
+    lower_alpha,
+    counters.upper_alpha,
+    counters.lower_repeated,
+    counters.upper_repeated,
+    counters.lower_greek,
+    footnotes,
+  ] {
+    for n in [number, Int.min_value(), Int.max_value()] { expect style.read(style.write(n)) == n }
+  }
+}
+
+test "a noncanonical Roman numeral is refused" {
+  label = each("IIII", "VV", "IC", "IVI", "IXI", "XIIX", "MMMM", "iv", "Iv", " IV", "IV.", "-I", "")
+  expect upper_roman.read(label) fails :not_a_label
+}
+
+test "a noncanonical decimal is refused" {
+  label = each("007", "00", "-0", "-01", "+1", "--1", "-", "1,000", "1 ", "9223372036854775808")
+  expect decimal.read(label) fails :not_a_label
+}
+
+test "a label that's too large or mixes its marks is refused" {
+  expect lower_alpha.read("z".repeat(14)) fails :not_a_label
+  expect footnotes.read(each("*†", "†*", "*".repeat(1001))) fails :not_a_label
+}
+
+test "a fallback's label is read only if the style would use it" {
+  expect upper_roman.read("4000") == 4000 and upper_roman.read("0") == 0
+  expect upper_roman.read(each("4", "04000", "+4000")) fails :not_a_label
+}
+
+test "a wrapped style needs its wrapping" {
+  style = lower_alpha.wrapped("(", ")")
+  expect style.read("(aa)") == 27
+  expect style.read(each("aa", "(aa", "aa)", "()", "((aa))")) fails :not_a_label
+  expect lower_alpha.wrapped("|", "|").read("|") fails :not_a_label
+}
+
+test "a label that two numbers of the range share is ambiguous" {
+  letters: List<Text> = ["c", "h", "ch"]
+  czech = Style("czech", :alphabetic(letters))
+  expect czech.read("hc") == 7
+  expect czech.read("ch") fails :ambiguous([3, 5])
+  expect not czech.is_reversible_over(Range { from: 1, to: 3 })
+
+  short = Style("short", :alphabetic(letters), Range { from: 1, to: 4 })
+  expect short.read("ch") == 3
+}
+
+test "a sign that's also a symbol can make a label ambiguous" {
+  expect Style("s", :positional(["0", "-"])).read("--") fails :ambiguous([-1, 3])
+}
+
+test "the range wins over a fallback with the same label" {
+  byte = Style("byte", :positional(["0", "1"]), Range { from: 0, to: 255 })
+  expect byte.is_reversible_over(Range { from: 0, to: 255 })
+  expect byte.read("1000") == 8 and byte.readings("1000") == [8, 1000]
+  expect not byte.is_reversible_over(Range { from: 1000, to: 1000 })
+}
+
+test "symbols that overlap can't make reading hang" {
+  style = Style("s", :alphabetic(["a", "aa"]))
+  expect style.read("a".repeat(60)) fails :too_many_splits
+  expect Style("s", :alphabetic(["a", "aa"]), max_splits: 0).read("aaa") fails :too_many_splits
+}
