@@ -5,6 +5,7 @@ pub module
 import ./notation { Kind, Notation, Symbol, Weight }
 
 part declaring
+part guessing
 part presets
 part reading
 part writing
@@ -12,8 +13,8 @@ part writing
 // A way of numbering a list. Declare one with Style.new.
 pub type Style {
   pub readonly name: Text,
-  prefix: Text,
-  suffix: Text,
+  pub readonly prefix: Text,
+  pub readonly suffix: Text,
   own: Tier,
   // The fallback, its fallback and so on. Whatever is left after those is written in decimal.
   fallbacks: List<Tier>,

@@ -1,0 +1,101 @@
+// Works out which styles an existing list could be in.
+
+part of counters
+
+// A style that fits a list, and the number of each of its items.
+pub data Guess { style: Style, numbers: List<Int> }
+
+// Whether each item's number is one more than the last, or may be any amount more.
+pub type Numbering = consecutive | with_gaps
+
+pub const common_styles: List<Style> = [
+  decimal,
+  lower_roman,
+  upper_roman,
+  lower_alpha,
+  upper_alpha,
+  lower_repeated,
+  upper_repeated,
+  lower_greek,
+  footnotes,
+]
+
+const punctuation: List<(Text, Text)> = [
+  ("", ""),
+  ("", "."),
+  ("", ")"),
+  ("", ":"),
+  ("(", ")"),
+  ("[", "]"),
+]
+
+// Returns the styles that reproduce every label, each as it is or wrapped in the list's
+// punctuation.
+//
+// The likeliest is first, which is the one that gives the list the smallest numbers. So a lone "i"
+// is the first numeral before it's the ninth letter, and a lone "c" is the third letter before it's
+// a hundred. Ties keep the order of `styles`. It can only fail with :too_many_splits.
+pub fn guess(
+  labels: [Text],
+  styles: [Style] = common_styles,
+  numbering: Numbering = :consecutive,
+) -> List<Guess> fails ReadError {
+  first = labels.first() else return []
+
+  var guesses = List<Guess>()
+  for plain in styles {
+    for (before, after) in punctuation {
+      if first.bytes.starts_with(before) and first.bytes.ends_with(after) {
+        style = plain.wrapped(before + plain.prefix, plain.suffix + after)
+        guesses.append(style.fits(labels, numbering))
+      }
+    }
+  }
+
+  guesses.sort_by(found => farthest_from_zero(found.numbers))
+  guesses
+}
+
+fn farthest_from_zero(numbers: [Int]) -> u64 {
+  var farthest: u64 = 0
+  for number in numbers { farthest = max(farthest, magnitude(number)) }
+  farthest
+}
+
+// There's more than one fit only if the first label is ambiguous.
+fn Style.fits(self, labels: [Text], numbering: Numbering) -> List<Guess> fails ReadError {
+  require labels.size > 0
+
+  var guesses = List<Guess>()
+  for start in @readings(labels[0]) {
+    numbers = @count_from(start, labels[1..], numbering) else continue
+
+    // Without this, a list that starts at 4000 would count as Roman because of the fallback.
+    if numbers.any(number => @can_express(number)) { guesses.push(Guess { style: self, numbers }) }
+  }
+
+  guesses
+}
+
+// Returns start and then the numbers of the labels that follow it, or none if one doesn't fit.
+fn Style.count_from(self, start: Int, following: [Text], numbering: Numbering) -> List<Int>?
+    fails ReadError {
+  var numbers: List<Int> = [start], last = start
+  for label in following {
+    last = try @number_after(last, label, numbering)
+    numbers.push(last)
+  }
+
+  numbers
+}
+
+fn Style.number_after(self, last: Int, label: Str, numbering: Numbering) -> Int? fails ReadError {
+  match numbering {
+    :consecutive => {
+      next = try last.checked_add(1)
+      if @write(next) == label { next } else { none }
+    }
+    // The lowest reading leaves the most room for the labels that follow.
+    :with_gaps => try @readings(label).first_where(number => number > last)
+  }
+}

@@ -1,0 +1,83 @@
+import counters { Guess, Numbering, Style, common_styles, guess }
+
+fn split(list: Str) -> List<Text> { list.words().map(word => "{word}") }
+
+fn summary(guesses: [Guess]) -> Text {
+  guesses.map(found => "{found.style.name} {found.numbers}").join("; ")
+}
+
+fn fits(list: Str) -> Text { summary(guess(split(list))) }
+
+fn fits_with_gaps(list: Str) -> Text { summary(guess(split(list), numbering: :with_gaps)) }
+
+test "its neighbors decide whether i is a letter or a numeral" {
+  expect fits("i ii iii") == "lower-roman [1, 2, 3]"
+  expect fits("h i j") == "lower-alpha [8, 9, 10]; lower-repeated [8, 9, 10]"
+  expect fits("IV V") == "upper-roman [4, 5]"
+  expect fits("U V") == "upper-alpha [21, 22]; upper-repeated [21, 22]"
+}
+
+test "a lone label gets every style that fits, with the smallest number first" {
+  expect fits("i") == "lower-roman [1]; lower-alpha [9]; lower-repeated [9]"
+  expect fits("c") == "lower-alpha [3]; lower-repeated [3]; lower-roman [100]"
+}
+
+test "the two kinds of letters part after z" {
+  expect fits("z aa ab") == "lower-alpha [26, 27, 28]"
+  expect fits("z aa bb") == "lower-repeated [26, 27, 28]"
+}
+
+test "one wrong label rules a style out" {
+  expect fits(each("i ii iii iiii", "a b C", "1 2 2", "3 2 1", "1 3", "01 02", "1. 2)", "")) == ""
+  expect fits("9223372036854775807 -9223372036854775808") == ""
+}
+
+test "a style isn't suggested for its fallback's labels alone" {
+  expect fits("4000 4001") == "decimal [4000, 4001]"
+  expect fits("MMMCMXCIX 4000") == "upper-roman [3999, 4000]"
+}
+
+test "punctuation becomes part of the style" {
+  [found] = guess(["(ix)", "(x)"]) else panic("one style fits")
+  expect found.style.write(11) == "(xi)"
+  expect fits(each("1. 2.", "1) 2)", "1: 2:", "[1] [2]")) == "decimal [1, 2]"
+}
+
+test "a list with gaps still has to rise" {
+  expect fits_with_gaps("i ii iv") == "lower-roman [1, 2, 4]; lower-alpha [9, 243, 256]"
+  expect fits_with_gaps("i x c") == "lower-roman [1, 10, 100]"
+  expect fits_with_gaps(each("2 2", "3 1")) == ""
+}
+
+test "the rest of a list settles a label that's ambiguous alone" {
+  czech = Style("czech", :alphabetic(["c", "h", "ch", "i"]))
+  expect summary(guess(["ch"], [czech])) == "czech [3]; czech [6]"
+  expect summary(guess(["ch", "i"], [czech])) == "czech [3, 4]"
+  expect summary(guess(["cc", "ch"], [czech], :with_gaps)) == "czech [5, 6]"
+}
+
+test "a caller's own wrapping is kept" {
+  chapters = counters.upper_roman.wrapped("Chapter ", "")
+  [found] = guess(["Chapter I.", "Chapter II."], [chapters]) else panic("one style fits")
+  expect found.style.write(3) == "Chapter III."
+}
+
+type Start = Int where 1 <= it <= 3999
+
+test "a list is recognized in the style that wrote it, and each guess reproduces it" (
+  start: Start,
+  steps: [u8; 3],
+  numbering: Numbering,
+) {
+  var numbers: List<Int> = [start]
+  for i, step in steps {
+    numbers.push(numbers[i] + 1 + if numbering is :with_gaps { Int(step) } else { 0 })
+  }
+
+  for style in common_styles {
+    labels = numbers.map(number => style.write(number))
+    guesses = guess(labels, numbering: numbering)
+    expect guesses.any(found => found.style.name == style.name and found.numbers == numbers)
+    expect guesses.all(found => found.numbers.map(number => found.style.write(number)) == labels)
+  }
+}
