@@ -22,6 +22,7 @@ pub type StyleError =
   | empty_range
   | empty_negative_sign
   | no_room_for_symbols
+  | no_levels
 
 StyleError is Shown {
   fn text(self) -> Text {
@@ -34,6 +35,7 @@ StyleError is Shown {
       :empty_range => "the range ends before it starts"
       :empty_negative_sign => "the negative sign is empty"
       :no_room_for_symbols => "max_symbols has to be at least 1"
+      :no_levels => "an outline needs at least one level"
     }
   }
 }
