@@ -10,4 +10,4 @@
 3. A label is only read as a number that the style writes in exactly that way, so "IIII" and "007" are refused.
 4. If two numbers in the range share a label, I'm told, and never handed just one of them.
 5. A style is suggested for my list only if it reproduces every label.
-6. A multilevel label reads back as the numbers that it was built from, or is refused.
+6. A multilevel label is never cut in the wrong place: each level reads back as it would alone, or the label is refused.

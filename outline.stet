@@ -21,6 +21,52 @@ pub fn Outline.write(self, numbers: [Int]) -> Text {
   label
 }
 
+// Returns the numbers that the outline writes as exactly this label.
+pub fn Outline.read(self, label: Str) -> List<Int> fails ReadError {
+  var numbers = List<Int>(), rest = label.bytes
+  loop {
+    depth = numbers.size
+    size = @level_size(depth, rest)
+    numbers.push(@style_at(depth).read(rest[..size].utf8() else fail :not_a_label))
+    if size == rest.size { return numbers }
+    rest = rest[size..].strip_prefix(@separator) else fail :not_a_label
+  }
+}
+
+// Returns how many bytes of the text belong to its first level, which is at this depth.
+fn Outline.level_size(self, depth: Size, text: [u8]) -> Size fails ReadError {
+  style = @style_at(depth)
+  end_mark = @end_mark(depth) else fail :levels_run_together(depth)
+
+  // A counter is never empty, and skipping its first byte lets the mark be a sign, as in "-1--2".
+  start = style.prefix.size + 1
+  if start > text.size { fail :not_a_label }
+  offset = text[start..].find_bytes(end_mark) else return text.size
+  size = start + offset + style.suffix.size
+  if size > text.size { fail :not_a_label }
+  size
+}
+
+// Returns the character that follows a counter at this depth, unless there isn't one, or it could
+// be inside the counter. Cutting there could then give the wrong numbers.
+fn Outline.end_mark(self, depth: Size) -> Text? {
+  style = @style_at(depth)
+  joint = style.suffix + @separator + @style_at(depth + 1).prefix
+  mark = joint.first_chars(1)
+  is_inside = "0123456789".contains(mark)
+    or style.own.may_continue_with(mark)
+    or style.fallbacks.any(tier => tier.may_continue_with(mark))
+
+  if mark.is_empty() or is_inside { none } else { mark }
+}
+
+// Whether a character could be in one of this tier's counters, other than at the start of its sign.
+fn Tier.may_continue_with(self, char: Str) -> Bool {
+  @negative.bytes[1..].contains(char)
+    or @notation.symbols.any(symbol => symbol.contains(char))
+    or (@notation.zero is some(symbol) and symbol.contains(char))
+}
+
 // Labels the items of a document, given how deep each is nested. The outermost depth is 0. A level
 // that's skipped counts as having had its first item, so depths 0 and 2 give 1 and 1.1.1.
 pub fn Outline.label_items(self, depths: [Size]) -> List<Text> {

@@ -9,6 +9,8 @@ pub type ReadError =
   | ambiguous(List<Int>)
   // The label splits into symbols in too many ways to try. Only symbols that overlap can do that.
   | too_many_splits
+  // In this outline, nothing marks the end of the level at this depth, as in "1a".
+  | levels_run_together(Int)
 
 ReadError is Shown {
   fn text(self) -> Text {
@@ -16,6 +18,7 @@ ReadError is Shown {
       :not_a_label => "the style doesn't write any number in this way"
       :ambiguous(numbers) => "the style gives this label to {numbers.size} different numbers"
       :too_many_splits => "the label splits into symbols in more ways than max_splits allows"
+      :levels_run_together(depth) => "nothing marks where the level at depth {depth} ends"
     }
   }
 }

@@ -1,7 +1,7 @@
 // Compares generated styles with a plain model, which follows the algorithms of CSS Counter Styles
 // and reads a label by writing every number.
 
-import counters { Range, Style, System }
+import counters { Outline, Range, Style, System }
 
 type Kind = positional | alphabetic | additive | symbolic
 type Small = Int where 0 <= it <= 7
@@ -150,4 +150,29 @@ test "a style writes and reads as the model does" (draft: Draft, picks: [Small; 
 
 test "so does a chain of fallbacks" (drafts: [Draft; 3], picks: [Small; 5]) {
   check_chain(drafts, picks)
+}
+
+// Some of these are also symbols or signs.
+const joints: List<Text> = ["", ".", "-", "†", "‡", "a", "..", ".1"]
+
+data Level { draft: Draft, prefix: Small, suffix: Small, number: Bound }
+
+test "an outline never cuts a label in the wrong place" (levels: [Level; 3], separator: Small) {
+  styles = levels.map(level => {
+    declare(model_of(level.draft), none).wrapped(joints[level.prefix], joints[level.suffix])
+  })
+
+  outline = Outline(styles, joints[separator])
+  var numbers = List<Int>(), read_alone = List<Int>()
+  for depth, level in levels {
+    numbers.push(level.number)
+    label = outline.write(numbers)
+    read_alone.push(styles[depth].read(styles[depth].write(level.number)) catch :ambiguous(_) {
+      expect outline.read(label) fails :ambiguous(_) | :levels_run_together(_)
+      return
+    })
+
+    read_back = outline.read(label) catch :levels_run_together(_) { return }
+    expect read_back == read_alone
+  }
 }

@@ -1,4 +1,4 @@
-import counters { Outline, decimal, lower_alpha, lower_roman }
+import counters { Outline, Style, decimal, lower_alpha, lower_roman }
 
 fn dotted() -> Outline { Outline([decimal, lower_alpha, lower_roman]) }
 
@@ -34,4 +34,43 @@ test "no two items of a document get the same label" (depths: List<Depth>) {
   labels = dotted().label_items(depths.map(depth => Size(depth)))
   expect Set.of(labels).size == depths.size
   for i, label in labels { expect label.count(".") == depths[i] }
+}
+
+test "a multilevel label reads back" (first: Int, others: List<Int>) {
+  numbers = [first] + others
+  for outline in [
+    dotted(),
+    legal(),
+    Outline([decimal], separator: "-"),
+    Outline([decimal.wrapped("§ ", "."), counters.lower_greek.wrapped("", ".")], separator: ""),
+    Outline([counters.footnotes, lower_roman.wrapped("·", "")], separator: " › "),
+  ] {
+    expect outline.read(outline.write(numbers)) == numbers
+  }
+}
+
+test "a multilevel label is read strictly" {
+  expect dotted().read(
+    each("", ".", "2.", ".2", "2..b", "02.b", "2.B", "2.2", "2.b.iiii", "2.é")
+  ) fails :not_a_label
+
+  expect legal()
+    .read(each("1(", "1()", "1(a", "1(a)iv", "1(a)(iv))", "(1)", "1(a)é")) fails :not_a_label
+}
+
+test "levels that could run together are written, but not read" {
+  figures = Outline([decimal, lower_alpha], separator: "")
+  expect figures.write([1, 1]) == "1a"
+  expect figures.write([1, 0]) == figures.write([10])
+  expect figures.read("10") fails :levels_run_together(0)
+
+  expect Outline([lower_alpha], separator: each("x", "0")).read("axb") fails :levels_run_together(0)
+
+  morse = Style("morse", :alphabetic([".", "_"]))
+  stars = Style("stars", :symbolic(["*"]), fallback: morse)
+  signed = Style("signed", :positional(["0", "1"]), negative: "neg.")
+  zeroed = Style("zeroed", :additive([(0, "."), (1, "I")]))
+  for style in [morse, stars, signed, zeroed] {
+    expect Outline([decimal, style]).read("1.*") fails :levels_run_together(1)
+  }
 }
