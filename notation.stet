@@ -94,6 +94,12 @@ fn Notation.advance(self, text: [u8], partial: Partial, index: Size) -> Partial?
   Partial { size: partial.size + symbol.size, number }
 }
 
+// Whether the text is longer than any spelling of at most max_symbols symbols.
+pub fn Notation.is_too_long(self, text: [u8], max_symbols: Int) -> Bool {
+  if @zero is some(symbol) and text.size <= symbol.size { return false }
+  @symbols.all(symbol => text.size > i128(max_symbols) * symbol.size)
+}
+
 // Returns every number up to `largest` that the text spells. There can be several, as "ll" is one
 // Welsh letter or two, so this follows every way of splitting the text into symbols.
 //

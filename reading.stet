@@ -82,5 +82,7 @@ fn Tier.candidates(self, text: [u8]) -> List<Int> fails ReadError {
 }
 
 fn Tier.find(self, text: [u8], largest: u64) -> List<u64> fails ReadError {
+  // The search takes memory for each symbol, so a huge label is turned away first.
+  if @notation.is_too_long(text, @max_symbols) { return [] }
   @notation.find(text, largest, @max_splits) else fail :too_many_splits
 }

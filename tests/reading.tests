@@ -74,3 +74,9 @@ test "symbols that overlap can't make reading hang" {
   expect style.read("a".repeat(60)) fails :too_many_splits
   expect Style("s", :alphabetic(["a", "aa"]), max_splits: 0).read("aaa") fails :too_many_splits
 }
+
+test "the longest label is read, and a longer one isn't searched" {
+  expect footnotes.read("‖".repeat(1000)) == 5999
+  expect Style("s", :alphabetic(["a", "aa"])).read("a".repeat(2001)) fails :not_a_label
+  expect Style("s", :additive([(0, "none"), (1, "I")]), max_symbols: 1).read("none") == 0
+}
