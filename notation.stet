@@ -22,6 +22,9 @@ data Peeled { index: Size, rest: u64 }
 // Returns none if the number is lighter than every weight.
 fn Notation.peel(self, number: u64) -> Peeled? {
   require number > 0
+  claim if result is some(peeled) { peeled.index < @symbols.size and peeled.rest < number }
+  claim if result is some(peeled) { @value_of(peeled) == number }
+  claim (result is none) == (@kind is :additive and every weight in @weights { weight > number })
 
   count = u64(@symbols.size)
   match @kind {
@@ -43,10 +46,16 @@ fn Notation.peels_from_end(self) -> Bool { @kind is :positional | :alphabetic }
 
 // Returns none if the symbols can't make the number, or if it takes more than max_symbols of them.
 pub fn Notation.spell(self, number: u64, max_symbols: Int) -> Text? {
+  claim (result is not none) == @can_spell(number, max_symbols)
+  claim if result is some(text) { text == @spelling_of(number) }
+
   if number == 0 { return try @zero }
 
   var spelling = "", left = number, room = max_symbols
   while left > 0 {
+    invariant @fits(left, room) == @fits(number, max_symbols)
+    invariant @spelled(number) == @join(spelling, @spelled(left))
+
     if room <= 0 { return none }
     peeled = try @peel(left)
     symbol = @symbols[peeled.index]
@@ -126,4 +135,44 @@ pub fn Notation.find(self, text: [u8], largest: u64, max_splits: Size) -> List<u
   }
 
   numbers
+}
+
+// The claims are written in terms of these definitions, which are never compiled.
+
+pub spec fn Notation.can_spell(self, number: u64, max_symbols: Int) -> Bool {
+  if number == 0 { @zero is not none } else { @fits(number, max_symbols) }
+}
+
+pub spec fn Notation.spelling_of(self, number: u64) -> [u8] {
+  if number == 0 and @zero is some(symbol) { symbol } else { @spelled(number) }
+}
+
+// Whether peeling takes a number down to nothing, with at most `room` symbols.
+spec fn Notation.fits(self, number: u64, room: Int) -> Bool {
+  decreases number
+
+  number == 0 or (room > 0 and @peel(number) is some(peeled) and @fits(peeled.rest, room - 1))
+}
+
+// The symbols that peeling a number takes off.
+spec fn Notation.spelled(self, number: u64) -> [u8] {
+  decreases number
+
+  if number == 0 { return [] }
+  peeled = @peel(number) else return []
+  @join(@symbols[peeled.index], @spelled(peeled.rest))
+}
+
+spec fn Notation.join(self, outer: [u8], inner: [u8]) -> [u8] {
+  if @peels_from_end() { inner + outer } else { outer + inner }
+}
+
+// What an outer symbol and the rest are worth together.
+spec fn Notation.value_of(self, peeled: Peeled) -> Int {
+  match @kind {
+    :positional => peeled.rest * @symbols.size + peeled.index
+    :alphabetic => peeled.rest * @symbols.size + peeled.index + 1
+    :symbolic => if peeled.rest == 0 { peeled.index + 1 } else { peeled.rest + @symbols.size }
+    :additive => peeled.rest + (@weights.get(peeled.index) else 0)
+  }
 }

@@ -3,14 +3,26 @@
 part of counters
 
 // Returns the label of any number, from the fallback if this style can't express it.
-pub fn Style.write(self, number: Int) -> Text { @prefix + @write_bare(number) + @suffix }
+pub fn Style.write(self, number: Int) -> Text {
+  claim result == @label_of(number)
+
+  @prefix + @write_bare(number) + @suffix
+}
 
 // Returns whether the style writes this number in its own symbols, and doesn't need its fallback.
-pub fn Style.can_express(self, number: Int) -> Bool { @own.write(number) is not none }
+pub fn Style.can_express(self, number: Int) -> Bool {
+  claim result == @own.expresses(number)
+
+  @own.write(number) is not none
+}
 
 fn Style.write_bare(self, number: Int) -> Text {
+  claim result == @bare_label_of(number)
+
   if @own.write(number) is some(label) { return label }
-  for tier in @fallbacks {
+  for done, tier in @fallbacks {
+    invariant first_label(@fallbacks, number) == first_label(@fallbacks[done..], number)
+
     if tier.write(number) is some(label) { return label }
   }
 
@@ -18,10 +30,41 @@ fn Style.write_bare(self, number: Int) -> Text {
 }
 
 fn Tier.write(self, number: Int) -> Text? {
+  claim (result is not none) == @expresses(number)
+  claim if result is some(label) { label == @label_of(number) }
+
   if not @range.has(number) { return none }
   spelling = try @notation.spell(magnitude(number), @max_symbols)
   if number < 0 { @negative + spelling } else { spelling }
 }
 
 // The smallest Int's magnitude doesn't fit in an Int.
-fn magnitude(number: Int) -> u64 { u64(i128(number).abs()) }
+fn magnitude(number: Int) -> u64 {
+  claim result == if number < 0 { -number } else { number }
+
+  u64(i128(number).abs())
+}
+
+// The claims are written in terms of these definitions, which are never compiled.
+
+// The label that a style gives to a number.
+pub spec fn Style.label_of(self, number: Int) -> [u8] { @prefix + @bare_label_of(number) + @suffix }
+
+spec fn Style.bare_label_of(self, number: Int) -> [u8] {
+  if @own.expresses(number) { @own.label_of(number) } else { first_label(@fallbacks, number) }
+}
+
+// The label from the first tier that can express the number, or else its decimal.
+spec fn first_label(tiers: [Tier], number: Int) -> [u8] {
+  tier = tiers.first() else return signed_decimal(number)
+  if tier.expresses(number) { tier.label_of(number) } else { first_label(tiers[1..], number) }
+}
+
+spec fn Tier.expresses(self, number: Int) -> Bool {
+  @range.from <= number <= @range.to and @notation.can_spell(u64(number.abs()), @max_symbols)
+}
+
+spec fn Tier.label_of(self, number: Int) -> [u8] {
+  size = u64.of(number.abs()) else return []
+  if number < 0 { @negative + @notation.spelling_of(size) } else { @notation.spelling_of(size) }
+}
