@@ -4,6 +4,8 @@
 // spelling of a smaller number. They differ only in `peel`, which finds that symbol, and in the
 // side that it goes on.
 
+part proofs/notation
+
 pub type Kind = positional | alphabetic | additive | symbolic
 pub type Symbol = Text where it.size > 0
 pub type Weight = u64 where it > 0
@@ -71,6 +73,9 @@ pub fn Notation.spell(self, number: u64, max_symbols: Int) -> Text? {
 // with a leading zero or a fourth I.
 fn Notation.attach(self, peeled: Peeled) -> u64? {
   require peeled.index < @symbols.size
+  claim every number: u64 {
+    (result == number) == (number > 0 and @peel(number) == peeled)
+  }
 
   count = i128(@symbols.size)
   rest = i128(peeled.rest)
@@ -105,6 +110,24 @@ fn Notation.advance(self, text: [u8], partial: Partial, index: Size) -> Partial?
 
 // Whether the text is longer than any spelling of at most max_symbols symbols.
 pub fn Notation.is_too_long(self, text: [u8], max_symbols: Int) -> Bool {
+  claim if result {
+    every number: u64 {
+      not (@can_spell(number, max_symbols) and @spelling_of(number) == text)
+    }
+  }
+
+  prove if @symbols.all(symbol => text.size > max_symbols * symbol.size) {
+    every number: u64 {
+      number == 0 or not @fits(number, max_symbols) or @spelled(number).size < text.size
+    }
+  } by {
+    prove every number: u64 {
+      number == 0 or not @fits(number, max_symbols) or @spelled(number).size < text.size
+    } by {
+      spelling_is_short(self, number, max_symbols, max_symbols, text.size)
+    }
+  }
+
   if @zero is some(symbol) and text.size <= symbol.size { return false }
   @symbols.all(symbol => text.size > i128(max_symbols) * symbol.size)
 }
@@ -115,11 +138,37 @@ pub fn Notation.is_too_long(self, text: [u8], max_symbols: Int) -> Bool {
 // If no spelling is shared, there's at most one partial reading for each byte. Otherwise there can
 // be exponentially many, and this returns none once there are more than max_splits extra ones.
 pub fn Notation.find(self, text: [u8], largest: u64, max_splits: Size) -> List<u64>? {
+  claim if result is some(numbers) {
+    every number: u64 {
+      every room: Int {
+        if number <= largest and @can_spell(number, room) and @spelling_of(number) == text {
+          numbers.has(number)
+        }
+      }
+    }
+  }
+
   var partials: List<Partial> = [Partial { size: 0, number: 0 }], done = 0
   while done < partials.size {
+    invariant 0 <= done <= partials.size and partials.has(Partial { size: 0, number: 0 })
+    invariant every partial in partials { partial.size <= text.size }
+    invariant every k in 0..done {
+      @is_followed(text, largest, partials[k], partials, @symbols.size)
+    }
+
     if done > text.size + max_splits { return none }
     partial = partials[done]
     for index in 0..@symbols.size {
+      invariant done < partials.size
+        and partials[done] == partial
+        and partials.has(Partial { size: 0, number: 0 })
+      invariant every each in partials { each.size <= text.size }
+      invariant every k in 0..done {
+        @is_followed(text, largest, partials[k], partials, @symbols.size)
+      }
+
+      invariant @is_followed(text, largest, partial, partials, index)
+
       if @advance(text, partial, index) is some(longer) and longer.number <= largest {
         partials.push(longer)
       }
@@ -128,12 +177,19 @@ pub fn Notation.find(self, text: [u8], largest: u64, max_splits: Size) -> List<u
     done += 1
   }
 
-  var numbers = List<u64>()
-  if @zero is some(symbol) and symbol.bytes == text { numbers.push(0) }
-  for partial in partials {
-    if partial.size == text.size and partial.number > 0 { numbers.push(partial.number) }
+  prove every number: u64 {
+    every room: Int {
+      if number <= largest and @fits(number, room) and @spelled(number) == text {
+        partials.has(Partial { size: text.size, number })
+      }
+    }
+  } by {
+    search_reaches(self, text, largest, partials, number, room)
   }
 
+  var numbers =
+    partials.filter(each => each.size == text.size and each.number > 0).map(each => each.number)
+  if @zero is some(symbol) and symbol.bytes == text { numbers.push(0) }
   numbers
 }
 
