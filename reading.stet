@@ -26,6 +26,37 @@ ReadError is Shown {
 // Returns the number that the style writes as exactly this label. If a fallback happens to write
 // the label of a number in the style's range, the one in the range is returned.
 pub fn Style.read(self, label: Str) -> Int fails ReadError {
+  // Reading is strict, and never picks one of two numbers in the range.
+  claim if succeeds { @label_of(result) == label }
+  claim if succeeds {
+    every other: Int {
+      if other != result and @label_of(other) == label {
+        @own.range.has(result) and not @own.range.has(other)
+      }
+    }
+  }
+
+  // A label is only refused for the reason that's given.
+  claim if fails :not_a_label {
+    every number: Int { @label_of(number) != label }
+  }
+
+  claim if fails :ambiguous(shared) {
+    shared.size >= 2
+      and shared[0] < shared[1]
+      and every number in shared { @label_of(number) == label }
+  }
+
+  claim if fails :ambiguous(shared) {
+    every number: Int {
+      if @own.range.has(number) and @label_of(number) == label {
+        shared.has(number) and every other in shared { @own.range.has(other) }
+      }
+    }
+  }
+
+  claim never fails :levels_run_together(_)
+
   numbers = @readings(label)
   in_range = numbers.filter(number => @own.range.has(number))
   only(if in_range.is_empty() { numbers } else { in_range })
@@ -40,17 +71,37 @@ fn only(numbers: [Int]) -> Int fails ReadError {
 // Returns every number that the style writes as this label, in its range or not, from the lowest
 // up. It can only fail with :too_many_splits.
 pub fn Style.readings(self, label: Str) -> List<Int> fails ReadError {
+  claim if succeeds {
+    every number: Int { result.has(number) == (@label_of(number) == label) }
+  }
+
+  claim if succeeds { is_rising(result) }
+  claim if fails { fails :too_many_splits }
+
   rest = label.bytes.strip_prefix(@prefix) else return []
   bare = rest.strip_suffix(@suffix) else return []
+  candidates = @candidates(bare)
+  prove every number: Int {
+    if @label_of(number) == label { @bare_label_of(number) == bare }
+  }
 
-  var numbers = @own.candidates(bare)
-  for tier in @fallbacks { numbers.extend(tier.candidates(bare)) }
-  if bare.to_int() is some(number) { numbers.push(number) }
-  numbers.sort()
-  numbers.dedup()
+  var numbers = List<Int>()
+  for done, number in candidates {
+    invariant every each in numbers { @label_of(each) == label }
+    invariant every i in 0..done {
+      if @label_of(candidates[i]) == label { numbers.has(candidates[i]) }
+    }
 
-  // This is what makes reading strict. It refuses "-0", and "4" where the style would write "IV".
-  numbers.filter(number => @write(number) == label)
+    invariant is_rising(numbers)
+    invariant every each in numbers {
+      every i in done..candidates.size { each < candidates[i] }
+    }
+
+    // This is what makes reading strict. It refuses "-0", and "4" where the style would write "IV".
+    if @write(number) == label { numbers.push(number) }
+  }
+
+  numbers
 }
 
 // Returns whether each of these numbers reads back as itself. It tries them one by one.
@@ -63,26 +114,108 @@ pub fn Style.is_reversible_over(self, numbers: Range) -> Bool {
   true
 }
 
-// Includes every number that this tier writes as the text, and may include others.
-fn Tier.candidates(self, text: [u8]) -> List<Int> fails ReadError {
-  var numbers = List<Int>()
-  if @range.to >= 0 {
-    for found in @find(text, magnitude(@range.to)) {
-      if Int.of(found) is some(number) { numbers.push(number) }
+// Includes every number that this style writes as the text, and may include others.
+fn Style.candidates(self, text: [u8]) -> List<Int> fails ReadError {
+  claim if succeeds {
+    every number: Int {
+      if @bare_label_of(number) == text { result.has(number) }
     }
   }
 
-  if @range.from < 0 and text.strip_prefix(@negative) is some(unsigned) {
-    for found in @find(unsigned, magnitude(@range.from)) {
-      if Int.of(-i128(found)) is some(number) { numbers.push(number) }
+  claim if succeeds { is_rising(result) }
+  claim if fails { fails :too_many_splits }
+
+  var numbers = @own.candidates(text)
+  for done, tier in @fallbacks {
+    invariant every number: Int {
+      numbers.has(number)
+        or not (@own.writes(number, text)
+          or any i in 0..done { @fallbacks[i].writes(number, text) })
     }
+
+    numbers.extend(tier.candidates(text))
+  }
+
+  if text.to_int() is some(number) { numbers.push(number) }
+  prove every number: Int {
+    if @bare_label_of(number) == text { numbers.has(number) }
+  } by {
+    int_reads_back(number, 0)
+    label_has_a_source(@fallbacks, number)
+  }
+
+  numbers.sort()
+  numbers.dedup()
+  numbers
+}
+
+fn Tier.candidates(self, text: [u8]) -> List<Int> fails ReadError {
+  claim if succeeds {
+    every number: Int {
+      if @writes(number, text) { result.has(number) }
+    }
+  }
+
+  claim if fails { fails :too_many_splits }
+
+  var numbers = List<Int>()
+  if @range.to >= 0 { numbers = @find(text, 1, magnitude(@range.to)) }
+  prove every number: Int {
+    if number >= 0 and @writes(number, text) { numbers.has(number) }
+  }
+
+  if @range.from < 0 and text.strip_prefix(@negative) is some(unsigned) {
+    prove every number: Int {
+      if number < 0 and @writes(number, text) { @notation.spelling_of(u64(-number)) == unsigned }
+    }
+
+    numbers.extend(@find(unsigned, -1, magnitude(@range.from)))
   }
 
   numbers
 }
 
-fn Tier.find(self, text: [u8], largest: u64) -> List<u64> fails ReadError {
+// Returns the numbers of one sign whose magnitudes are spelled as the text.
+fn Tier.find(self, text: [u8], sign: Int, largest: u64) -> List<Int> fails ReadError {
+  require sign == 1 or sign == -1
+  claim if succeeds {
+    every number: Int {
+      if 0 <= number * sign <= largest
+          and @notation.can_spell(u64(number.abs()), @max_symbols)
+          and @notation.spelling_of(u64(number.abs())) == text {
+        result.has(number)
+      }
+    }
+  }
+
+  claim if fails { fails :too_many_splits }
+
   // The search takes memory for each symbol, so a huge label is turned away first.
   if @notation.is_too_long(text, @max_symbols) { return [] }
-  @notation.find(text, largest, @max_splits) else fail :too_many_splits
+  magnitudes = @notation.find(text, largest, @max_splits) else fail :too_many_splits
+  var numbers = List<Int>()
+  for done, found in magnitudes {
+    invariant every number: Int {
+      if number * sign >= 0 and magnitudes[..done].has(u64(number.abs())) { numbers.has(number) }
+    }
+
+    if Int.of(i128(found) * sign) is some(number) { numbers.push(number) }
+  }
+
+  numbers
+}
+
+pub spec fn is_rising(numbers: [Int]) -> Bool {
+  every j in 0..numbers.size {
+    every i in 0..j { numbers[i] < numbers[j] }
+  }
+}
+
+spec fn Tier.writes(self, number: Int, text: [u8]) -> Bool {
+  @expresses(number) and @label_of(number) == text
+}
+
+proof fn label_has_a_source(tiers: [Tier], number: Int) {
+  claim first_label(tiers, number) == signed_decimal(number)
+    or any tier in tiers { tier.writes(number, first_label(tiers, number)) }
 }
