@@ -6,6 +6,7 @@ import ./notation { Kind, Notation, Symbol, Weight }
 
 part declaring
 part guessing
+part laws
 part outline
 part presets
 part reading

@@ -148,6 +148,8 @@ pub fn Notation.find(self, text: [u8], largest: u64, max_splits: Size) -> List<u
     }
   }
 
+  claim if result is none { @has_shared_spelling(largest) }
+
   var partials: List<Partial> = [Partial { size: 0, number: 0 }], done = 0
   while done < partials.size {
     invariant 0 <= done <= partials.size and partials.has(Partial { size: 0, number: 0 })
@@ -156,7 +158,14 @@ pub fn Notation.find(self, text: [u8], largest: u64, max_splits: Size) -> List<u
       @is_followed(text, largest, partials[k], partials, @symbols.size)
     }
 
-    if done > text.size + max_splits { return none }
+    invariant @are_sound(text, largest, partials)
+    invariant every each in partials { @comes_from(each, partials, done, 0) }
+
+    if done > text.size + max_splits {
+      proof two_share_a_spelling(self, text, largest, partials)
+      return none
+    }
+
     partial = partials[done]
     for index in 0..@symbols.size {
       invariant done < partials.size
@@ -168,6 +177,8 @@ pub fn Notation.find(self, text: [u8], largest: u64, max_splits: Size) -> List<u
       }
 
       invariant @is_followed(text, largest, partial, partials, index)
+      invariant @are_sound(text, largest, partials)
+      invariant every each in partials { @comes_from(each, partials, done, index) }
 
       if @advance(text, partial, index) is some(longer) and longer.number <= largest {
         partials.push(longer)
@@ -201,6 +212,22 @@ pub spec fn Notation.can_spell(self, number: u64, max_symbols: Int) -> Bool {
 
 pub spec fn Notation.spelling_of(self, number: u64) -> [u8] {
   if number == 0 and @zero is some(symbol) { symbol } else { @spelled(number) }
+}
+
+// Whether two numbers up to `largest` are made of different symbols that run together alike.
+pub spec fn Notation.has_shared_spelling(self, largest: Int) -> Bool {
+  any a: u64 {
+    any b: u64 {
+      a < b <= largest and @peels_away(a) and @peels_away(b) and @spelled(a) == @spelled(b)
+    }
+  }
+}
+
+// Whether peeling takes a number down to nothing.
+spec fn Notation.peels_away(self, number: u64) -> Bool {
+  decreases number
+
+  number == 0 or (@peel(number) is some(peeled) and @peels_away(peeled.rest))
 }
 
 // Whether peeling takes a number down to nothing, with at most `room` symbols.

@@ -37,6 +37,7 @@ pub fn Style.read(self, label: Str) -> Int fails ReadError {
   }
 
   // A label is only refused for the reason that's given.
+  claim if fails :too_many_splits { @has_shared_spelling() }
   claim if fails :not_a_label {
     every number: Int { @label_of(number) != label }
   }
@@ -76,7 +77,7 @@ pub fn Style.readings(self, label: Str) -> List<Int> fails ReadError {
   }
 
   claim if succeeds { is_rising(result) }
-  claim if fails { fails :too_many_splits }
+  claim if fails { fails :too_many_splits and @has_shared_spelling() }
 
   rest = label.bytes.strip_prefix(@prefix) else return []
   bare = rest.strip_suffix(@suffix) else return []
@@ -123,7 +124,7 @@ fn Style.candidates(self, text: [u8]) -> List<Int> fails ReadError {
   }
 
   claim if succeeds { is_rising(result) }
-  claim if fails { fails :too_many_splits }
+  claim if fails { fails :too_many_splits and @has_shared_spelling() }
 
   var numbers = @own.candidates(text)
   for done, tier in @fallbacks {
@@ -156,7 +157,7 @@ fn Tier.candidates(self, text: [u8]) -> List<Int> fails ReadError {
     }
   }
 
-  claim if fails { fails :too_many_splits }
+  claim if fails { fails :too_many_splits and @has_shared_spelling() }
 
   var numbers = List<Int>()
   if @range.to >= 0 { numbers = @find(text, 1, magnitude(@range.to)) }
@@ -177,7 +178,7 @@ fn Tier.candidates(self, text: [u8]) -> List<Int> fails ReadError {
 
 // Returns the numbers of one sign whose magnitudes are spelled as the text.
 fn Tier.find(self, text: [u8], sign: Int, largest: u64) -> List<Int> fails ReadError {
-  require sign == 1 or sign == -1
+  proved require sign == 1 or sign == -1, largest <= @largest_magnitude()
   claim if succeeds {
     every number: Int {
       if 0 <= number * sign <= largest
@@ -188,7 +189,7 @@ fn Tier.find(self, text: [u8], sign: Int, largest: u64) -> List<Int> fails ReadE
     }
   }
 
-  claim if fails { fails :too_many_splits }
+  claim if fails { fails :too_many_splits and @has_shared_spelling() }
 
   // The search takes memory for each symbol, so a huge label is turned away first.
   if @notation.is_too_long(text, @max_symbols) { return [] }
@@ -204,6 +205,19 @@ fn Tier.find(self, text: [u8], sign: Int, largest: u64) -> List<Int> fails ReadE
 
   numbers
 }
+
+// The claims are written in terms of these definitions, which are never compiled.
+
+// Whether the style or one of its fallbacks has symbols that can run together in two ways.
+pub spec fn Style.has_shared_spelling(self) -> Bool {
+  @own.has_shared_spelling() or any tier in @fallbacks { tier.has_shared_spelling() }
+}
+
+spec fn Tier.has_shared_spelling(self) -> Bool {
+  @notation.has_shared_spelling(@largest_magnitude())
+}
+
+spec fn Tier.largest_magnitude(self) -> Int { max(@range.to, -@range.from) }
 
 pub spec fn is_rising(numbers: [Int]) -> Bool {
   every j in 0..numbers.size {

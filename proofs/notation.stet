@@ -1,4 +1,4 @@
-// Why the search misses nothing.
+// Why the search misses nothing, and only gives up if a spelling is shared.
 
 part of notation
 
@@ -74,5 +74,44 @@ proof fn spelling_is_short(
 
   if number > 0 and notation.peel(number) is some(peeled) {
     spelling_is_short(notation, peeled.rest, room - 1, max_symbols, size)
+  }
+}
+
+// Whether each partial says something true of the text, about a different number.
+spec fn Notation.are_sound(self, text: [u8], largest: u64, partials: [Partial]) -> Bool {
+  (every partial in partials { partial.number <= largest and @is_true_of(text, partial) })
+    and every j in 0..partials.size {
+      every i in 0..j { partials[i].number != partials[j].number }
+    }
+}
+
+spec fn Notation.is_true_of(self, text: [u8], partial: Partial) -> Bool {
+  @peels_away(partial.number)
+    and partial.size == @spelled(partial.number).size
+    and @is_innermost(@spelled(partial.number), text)
+}
+
+// Whether a partial was found before the search tried symbol `tried` on partials[done]. A number
+// only peels in one way, so that's why it's never found twice.
+spec fn Notation.comes_from(
+  self,
+  partial: Partial,
+  partials: [Partial],
+  done: Int,
+  tried: Int,
+) -> Bool {
+  partial.number == 0
+    or (@peel(partial.number) is some(peeled) and any k in 0..partials.size {
+      partials[k].number == peeled.rest and (k < done or (k == done and peeled.index < tried))
+    })
+}
+
+// If there are more partials than places in the text, then two end at the same place.
+proof fn two_share_a_spelling(notation: Notation, text: [u8], largest: u64, partials: [Partial]) {
+  require notation.are_sound(text, largest, partials), partials.size > text.size + 1
+  claim notation.has_shared_spelling(largest)
+
+  if partials.all_distinct(partial => Int(partial.size)) {
+    pigeonhole_in_range(partials, partial => Int(partial.size), 0, text.size + 1)
   }
 }

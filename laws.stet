@@ -1,0 +1,39 @@
+// What's proved about writing and reading together.
+
+part of counters
+
+// Whether no two numbers of the style's range share a label.
+pub spec fn Style.is_reversible(self) -> Bool {
+  every a in @own.range.from..=@own.range.to {
+    every b in @own.range.from..=@own.range.to { a == b or @label_of(a) != @label_of(b) }
+  }
+}
+
+// Within a reversible style's range, every number reads back as itself. The search can only give up
+// first if symbols run together alike, for numbers that are outside the range or left to a
+// fallback.
+pub proof fn reversible_style_reads_back(style: Style, number: Int) {
+  require style.is_reversible(), style.own.range.has(number)
+
+  claim if not style.has_shared_spelling() { style.read(style.write(number)) == number }
+  claim if style.read(style.write(number)) fails problem { problem is :too_many_splits }
+}
+
+// Whether it's reversible or not, a number in the range never comes back as a different one.
+pub proof fn range_is_never_misread(style: Style, number: Int) {
+  require style.own.range.has(number)
+
+  claim if style.read(style.write(number)) returns read_back { read_back == number }
+}
+
+// A number has only one spelling that's accepted.
+pub proof fn only_one_spelling_is_read(style: Style, one: Str, other: Str) {
+  claim if style.read(one) returns a and style.read(other) returns b and a == b { one == other }
+}
+
+// No item is left with a blank where its counter should be.
+pub proof fn counter_is_never_empty(style: Style, number: Int) {
+  claim style.write(number).size > style.prefix.size + style.suffix.size
+
+  label_has_a_source(style.fallbacks, number)
+}
