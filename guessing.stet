@@ -40,11 +40,21 @@ pub fn guess(
   styles: [Style] = common_styles,
   numbering: Numbering = :consecutive,
 ) -> List<Guess> fails ReadError {
+  claim if succeeds {
+    every found in result { found.reproduces(labels, numbering) }
+  }
+
+  claim if fails { fails :too_many_splits }
+
   first = labels.first() else return []
 
   var guesses = List<Guess>()
   for plain in styles {
+    invariant every found in guesses { found.reproduces(labels, numbering) }
+
     for (before, after) in punctuation {
+      invariant every found in guesses { found.reproduces(labels, numbering) }
+
       if first.bytes.starts_with(before) and first.bytes.ends_with(after) {
         style = plain.wrapped(before + plain.prefix, plain.suffix + after)
         guesses.append(style.fits(labels, numbering))
@@ -65,9 +75,16 @@ fn farthest_from_zero(numbers: [Int]) -> u64 {
 // There's more than one fit only if the first label is ambiguous.
 fn Style.fits(self, labels: [Text], numbering: Numbering) -> List<Guess> fails ReadError {
   require labels.size > 0
+  claim if succeeds {
+    every found in result { found.reproduces(labels, numbering) }
+  }
+
+  claim if fails { fails :too_many_splits }
 
   var guesses = List<Guess>()
   for start in @readings(labels[0]) {
+    invariant every found in guesses { found.reproduces(labels, numbering) }
+
     numbers = @count_from(start, labels[1..], numbering) else continue
 
     // Without this, a list that starts at 4000 would count as Roman because of the fallback.
@@ -80,8 +97,21 @@ fn Style.fits(self, labels: [Text], numbering: Numbering) -> List<Guess> fails R
 // Returns start and then the numbers of the labels that follow it, or none if one doesn't fit.
 fn Style.count_from(self, start: Int, following: [Text], numbering: Numbering) -> List<Int>?
     fails ReadError {
+  claim if succeeds and result is some(numbers) {
+    numbers.size == following.size + 1 and numbers[0] == start and every i, label in following {
+      @label_of(numbers[i + 1]) == label and numbering.allows(numbers[i], numbers[i + 1])
+    }
+  }
+
+  claim if fails { fails :too_many_splits }
+
   var numbers: List<Int> = [start], last = start
-  for label in following {
+  for done, label in following {
+    invariant numbers.size == done + 1 and numbers[0] == start and numbers[done] == last
+    invariant every i in 0..done {
+      @label_of(numbers[i + 1]) == following[i] and numbering.allows(numbers[i], numbers[i + 1])
+    }
+
     last = try @number_after(last, label, numbering)
     numbers.push(last)
   }
@@ -97,5 +127,20 @@ fn Style.number_after(self, last: Int, label: Str, numbering: Numbering) -> Int?
     }
     // The lowest reading leaves the most room for the labels that follow.
     :with_gaps => try @readings(label).first_where(number => number > last)
+  }
+}
+
+// The claims are written in terms of these definitions, which are never compiled.
+
+pub spec fn Guess.reproduces(self, labels: [Text], numbering: Numbering) -> Bool {
+  @numbers.size == labels.size
+    and (every i, label in labels { @style.label_of(@numbers[i]) == label })
+    and every i in 1..@numbers.size { numbering.allows(@numbers[i - 1], @numbers[i]) }
+}
+
+spec fn Numbering.allows(self, last: Int, next: Int) -> Bool {
+  match self {
+    :consecutive => next == last + 1
+    :with_gaps => next > last
   }
 }
