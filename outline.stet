@@ -12,8 +12,12 @@ pub fn Outline.new(levels: [Style], separator: Str = ".") -> Outline fails Style
 
 // Returns the label for a number at each level, from the outermost in.
 pub fn Outline.write(self, numbers: [Int]) -> Text {
+  claim result == @label_of(numbers)
+
   var label = ""
   for depth, number in numbers {
+    invariant label == @label_of(numbers[..depth])
+
     if depth > 0 { label.add(@separator) }
     label.add(@style_at(depth).write(number))
   }
@@ -23,8 +27,14 @@ pub fn Outline.write(self, numbers: [Int]) -> Text {
 
 // Returns the numbers that the outline writes as exactly this label.
 pub fn Outline.read(self, label: Str) -> List<Int> fails ReadError {
+  claim if succeeds { result.size > 0 and @label_of(result) == label }
+
   var numbers = List<Int>(), rest = label.bytes
   loop {
+    decreases rest.size
+    invariant label
+      == if numbers.is_empty() { rest } else { @label_of(numbers) + @separator + rest }
+
     depth = numbers.size
     size = @level_size(depth, rest)
     numbers.push(@style_at(depth).read(rest[..size].utf8() else fail :not_a_label))
@@ -35,6 +45,8 @@ pub fn Outline.read(self, label: Str) -> List<Int> fails ReadError {
 
 // Returns how many bytes of the text belong to its first level, which is at this depth.
 fn Outline.level_size(self, depth: Size, text: [u8]) -> Size fails ReadError {
+  claim if succeeds { 0 < result <= text.size }
+
   style = @style_at(depth)
   end_mark = @end_mark(depth) else fail :levels_run_together(depth)
 
@@ -90,3 +102,11 @@ fn count_item(edit numbers: List<Int>, depth: Size) {
 }
 
 fn Outline.style_at(self, depth: Size) -> read Style { @levels[min(depth, @levels.size - 1)] }
+
+// The label that an outline gives to some numbers. It's only for claims, and is never compiled.
+pub spec fn Outline.label_of(self, numbers: [Int]) -> [u8] {
+  last = numbers.last() else return []
+  depth = numbers.size - 1
+  innermost = @levels[min(depth, @levels.size - 1)].label_of(last)
+  if depth == 0 { innermost } else { @label_of(numbers[..depth]) + @separator + innermost }
+}
