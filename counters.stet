@@ -2,7 +2,9 @@
 
 pub module
 
-import ./notation { Kind, Notation, Symbol, Weight }
+must only panic explicitly
+
+import ./notation { Notation, Symbol, Weight }
 
 part declaring
 part guessing

@@ -58,6 +58,19 @@ pub fn Style.new(
   max_symbols: Int = 1000,
   max_splits: Size = 100_000,
 ) -> Style fails StyleError {
+  // What the new style can't express is written just as its fallback would write it.
+  claim if succeeds {
+    every number: Int {
+      result.own.expresses(number)
+        or result.label_of(number) == match fallback {
+          some(next) => next.bare_label_of(number)
+          none => signed_decimal(number)
+        }
+    }
+  }
+
+  claim if succeeds and range is some(declared) { result.own.range == declared }
+
   own = Tier {
     notation: system.notation(),
     range: range else system.natural_range(),
@@ -96,14 +109,16 @@ fn System.notation(self) -> Notation fails StyleError {
       symbols = checked_symbols(digits, least: 2)
       Notation { kind: :positional, zero: symbols[0], symbols, weights: [] }
     }
-    :alphabetic(letters) => unweighted(:alphabetic, checked_symbols(letters, least: 2))
-    :symbolic(marks) => unweighted(:symbolic, checked_symbols(marks, least: 1))
+    :alphabetic(letters) => {
+      symbols = checked_symbols(letters, least: 2)
+      Notation { kind: :alphabetic, zero: none, symbols, weights: [] }
+    }
+    :symbolic(marks) => {
+      symbols = checked_symbols(marks, least: 1)
+      Notation { kind: :symbolic, zero: none, symbols, weights: [] }
+    }
     :additive(terms) => weighted(terms)
   }
-}
-
-fn unweighted(kind: Kind, take symbols: List<Symbol>) -> Notation {
-  Notation { kind, symbols, weights: [], zero: none }
 }
 
 fn weighted(terms: [(Int, Text)]) -> Notation fails StyleError {

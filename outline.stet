@@ -101,7 +101,11 @@ fn count_item(edit numbers: List<Int>, depth: Size) {
   }
 }
 
-fn Outline.style_at(self, depth: Size) -> read Style { @levels[min(depth, @levels.size - 1)] }
+fn Outline.style_at(self, depth: Int) -> read Style {
+  require depth >= 0
+
+  @levels[min(depth, @levels.size - 1)]
+}
 
 // The label that an outline gives to some numbers. It's only for claims, and is never compiled.
 pub spec fn Outline.label_of(self, numbers: [Int]) -> [u8] {
