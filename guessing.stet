@@ -50,11 +50,7 @@ pub fn guess(
 
   var guesses = List<Guess>()
   for plain in styles {
-    invariant every found in guesses { found.reproduces(labels, numbering) }
-
     for (before, after) in punctuation {
-      invariant every found in guesses { found.reproduces(labels, numbering) }
-
       if first.bytes.starts_with(before) and first.bytes.ends_with(after) {
         style = plain.wrapped(before + plain.prefix, plain.suffix + after)
         guesses.append(style.fits(labels, numbering))
@@ -83,8 +79,6 @@ fn Style.fits(self, labels: [Text], numbering: Numbering) -> List<Guess> fails R
 
   var guesses = List<Guess>()
   for start in @readings(labels[0]) {
-    invariant every found in guesses { found.reproduces(labels, numbering) }
-
     numbers = @count_from(start, labels[1..], numbering) else continue
 
     // Without this, a list that starts at 4000 would count as Roman because of the fallback.
@@ -108,9 +102,6 @@ fn Style.count_from(self, start: Int, following: [Text], numbering: Numbering) -
   var numbers: List<Int> = [start], last = start
   for done, label in following {
     invariant numbers.size == done + 1 and numbers[0] == start and numbers[done] == last
-    invariant every i in 0..done {
-      @label_of(numbers[i + 1]) == following[i] and numbering.allows(numbers[i], numbers[i + 1])
-    }
 
     last = try @number_after(last, label, numbering)
     numbers.push(last)

@@ -34,6 +34,4 @@ pub proof fn only_one_spelling_is_read(style: Style, one: Str, other: Str) {
 // No item is left with a blank where its counter should be.
 pub proof fn counter_is_never_empty(style: Style, number: Int) {
   claim style.write(number).size > style.prefix.size + style.suffix.size
-
-  label_has_a_source(style.fallbacks, number)
 }

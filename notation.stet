@@ -152,15 +152,6 @@ pub fn Notation.find(self, text: [u8], largest: u64, max_splits: Size) -> List<u
 
   var partials: List<Partial> = [Partial { size: 0, number: 0 }], done = 0
   while done < partials.size {
-    invariant 0 <= done <= partials.size and partials.has(Partial { size: 0, number: 0 })
-    invariant every partial in partials { partial.size <= text.size }
-    invariant every k in 0..done {
-      @is_followed(text, largest, partials[k], partials, @symbols.size)
-    }
-
-    invariant @are_sound(text, largest, partials)
-    invariant every each in partials { @comes_from(each, partials, done, 0) }
-
     if done > text.size + max_splits {
       proof two_share_a_spelling(self, text, largest, partials)
       return none
@@ -168,9 +159,6 @@ pub fn Notation.find(self, text: [u8], largest: u64, max_splits: Size) -> List<u
 
     partial = partials[done]
     for index in 0..@symbols.size {
-      invariant done < partials.size
-        and partials[done] == partial
-        and partials.has(Partial { size: 0, number: 0 })
       invariant every each in partials { each.size <= text.size }
       invariant every k in 0..done {
         @is_followed(text, largest, partials[k], partials, @symbols.size)

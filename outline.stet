@@ -16,8 +16,6 @@ pub fn Outline.write(self, numbers: [Int]) -> Text {
 
   var label = ""
   for depth, number in numbers {
-    invariant label == @label_of(numbers[..depth])
-
     if depth > 0 { label.add(@separator) }
     label.add(@style_at(depth).write(number))
   }

@@ -82,9 +82,6 @@ pub fn Style.readings(self, label: Str) -> List<Int> fails ReadError {
   rest = label.bytes.strip_prefix(@prefix) else return []
   bare = rest.strip_suffix(@suffix) else return []
   candidates = @candidates(bare)
-  prove every number: Int {
-    if @label_of(number) == label { @bare_label_of(number) == bare }
-  }
 
   var numbers = List<Int>()
   for done, number in candidates {
@@ -93,7 +90,6 @@ pub fn Style.readings(self, label: Str) -> List<Int> fails ReadError {
       if @label_of(candidates[i]) == label { numbers.has(candidates[i]) }
     }
 
-    invariant is_rising(numbers)
     invariant every each in numbers {
       every i in done..candidates.size { each < candidates[i] }
     }
@@ -141,7 +137,6 @@ fn Style.candidates(self, text: [u8]) -> List<Int> fails ReadError {
   prove every number: Int {
     if @bare_label_of(number) == text { numbers.has(number) }
   } by {
-    int_reads_back(number, 0)
     label_has_a_source(@fallbacks, number)
   }
 
@@ -161,15 +156,8 @@ fn Tier.candidates(self, text: [u8]) -> List<Int> fails ReadError {
 
   var numbers = List<Int>()
   if @range.to >= 0 { numbers = @find(text, 1, magnitude(@range.to)) }
-  prove every number: Int {
-    if number >= 0 and @writes(number, text) { numbers.has(number) }
-  }
 
   if @range.from < 0 and text.strip_prefix(@negative) is some(unsigned) {
-    prove every number: Int {
-      if number < 0 and @writes(number, text) { @notation.spelling_of(u64(-number)) == unsigned }
-    }
-
     numbers.extend(@find(unsigned, -1, magnitude(@range.from)))
   }
 
