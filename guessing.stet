@@ -36,7 +36,7 @@ const punctuation: List<(Text, Text)> = [
 // is the first numeral before it's the ninth letter, and a lone "c" is the third letter before it's
 // a hundred. Ties keep the order of `styles`. It can only fail with :too_many_splits.
 pub fn guess(
-  labels: [Text],
+  labels: [Str],
   styles: [Style] = common_styles,
   numbering: Numbering = :consecutive,
 ) -> List<Guess> fails ReadError {
@@ -69,7 +69,7 @@ fn farthest_from_zero(numbers: [Int]) -> u64 {
 }
 
 // There's more than one fit only if the first label is ambiguous.
-fn Style.fits(self, labels: [Text], numbering: Numbering) -> List<Guess> fails ReadError {
+fn Style.fits(self, labels: [Str], numbering: Numbering) -> List<Guess> fails ReadError {
   require labels.size > 0
   claim if succeeds {
     every found in result { found.reproduces(labels, numbering) }
@@ -89,7 +89,7 @@ fn Style.fits(self, labels: [Text], numbering: Numbering) -> List<Guess> fails R
 }
 
 // Returns start and then the numbers of the labels that follow it, or none if one doesn't fit.
-fn Style.count_from(self, start: Int, following: [Text], numbering: Numbering) -> List<Int>?
+fn Style.count_from(self, start: Int, following: [Str], numbering: Numbering) -> List<Int>?
     fails ReadError {
   claim if succeeds and result is some(numbers) {
     numbers.size == following.size + 1 and numbers[0] == start and every i, label in following {
@@ -123,7 +123,7 @@ fn Style.number_after(self, last: Int, label: Str, numbering: Numbering) -> Int?
 
 // The claims are written in terms of these definitions, which are never compiled.
 
-pub spec fn Guess.reproduces(self, labels: [Text], numbering: Numbering) -> Bool {
+pub spec fn Guess.reproduces(self, labels: [Str], numbering: Numbering) -> Bool {
   @numbers.size == labels.size
     and (every i, label in labels { @style.label_of(@numbers[i]) == label })
     and every i in 1..@numbers.size { numbering.allows(@numbers[i - 1], @numbers[i]) }

@@ -16,7 +16,7 @@ fn show_reading(style: Style, label: Str) {
   Console.print("{label} is {number}")
 }
 
-fn show_guesses(labels: [Text]) {
+fn show_guesses(labels: [Str]) {
   fits = guess(labels).map(found => "{found.style.name} from {found.numbers[0]}")
   Console.print("{labels.join(" ")} could be {fits.join(", or ")}")
 }

@@ -1,14 +1,12 @@
 import counters { Guess, Numbering, Style, common_styles, guess }
 
-fn split(list: Str) -> List<Text> { list.words().map(word => "{word}") }
-
 fn summary(guesses: [Guess]) -> Text {
   guesses.map(found => "{found.style.name} {found.numbers}").join("; ")
 }
 
-fn fits(list: Str) -> Text { summary(guess(split(list))) }
+fn fits(list: Str) -> Text { summary(guess(list.words().list())) }
 
-fn fits_with_gaps(list: Str) -> Text { summary(guess(split(list), numbering: :with_gaps)) }
+fn fits_with_gaps(list: Str) -> Text { summary(guess(list.words().list(), numbering: :with_gaps)) }
 
 test "its neighbors decide whether i is a letter or a numeral" {
   expect fits("i ii iii") == "lower-roman [1, 2, 3]"
