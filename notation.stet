@@ -116,20 +116,16 @@ pub fn Notation.is_too_long(self, text: [u8], max_symbols: Int) -> Bool {
     }
   }
 
-  prove if @symbols.all(symbol => text.size > max_symbols * symbol.size) {
-    every number: u64 {
-      number == 0 or not @fits(number, max_symbols) or @spelled(number).size < text.size
-    }
+  if @zero is some(symbol) and text.size <= symbol.size { return false }
+  if @symbols.any(symbol => text.size <= i128(max_symbols) * symbol.size) { return false }
+
+  prove every number: u64 {
+    number == 0 or not @fits(number, max_symbols) or @spelled(number).size < text.size
   } by {
-    prove every number: u64 {
-      number == 0 or not @fits(number, max_symbols) or @spelled(number).size < text.size
-    } by {
-      spelling_is_short(self, number, max_symbols, max_symbols, text.size)
-    }
+    spelling_is_short(self, number, max_symbols, max_symbols, text.size)
   }
 
-  if @zero is some(symbol) and text.size <= symbol.size { return false }
-  @symbols.all(symbol => text.size > i128(max_symbols) * symbol.size)
+  true
 }
 
 // Returns every number up to `largest` that the text spells. There can be several, as "ll" is one
