@@ -11,3 +11,13 @@
 4. If two numbers in the range share a label, I'm told, and never handed just one of them.
 5. A style is suggested for my list only if it reproduces every label.
 6. A multilevel label is never cut in the wrong place: each level reads back as it would alone, or the label is refused.
+
+## Other rules
+- An additive style takes the heaviest weight that fits and never backs up, so with weights 5 and 3, the number 6 goes to the fallback. Zero needs a symbol of weight 0.
+- Positional and alphabetic styles need two symbols or more.
+- Labels are compared byte for byte. Case, spaces and Unicode normalization all count.
+- A fallback's labels have its own sign, and the wrapping of the style that was asked.
+- A style isn't suggested if its fallback would write every label. So an empty list gets no guesses.
+- A list that counts down, or repeats a number, gets no guesses.
+- In `label_items`, a level that's skipped counts as having had its first item.
+- An outline writes no numbers as "", which it doesn't read back.
