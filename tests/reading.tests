@@ -1,4 +1,4 @@
-import counters { Range, Style, decimal, footnotes, lower_alpha, upper_roman }
+import counters { Range, Style, System, decimal, footnotes, lower_alpha, upper_roman }
 
 test "every Roman numeral reads back" {
   expect upper_roman.is_reversible_over(Range { from: -5, to: 4005 })
@@ -79,4 +79,34 @@ test "the longest label is read, and a longer one isn't searched" {
   expect footnotes.read("‖".repeat(1000)) == 5999
   expect Style("s", :alphabetic(["a", "aa"])).read("a".repeat(2001)) fails :not_a_label
   expect Style("s", :additive([(0, "none"), (1, "I")]), max_symbols: 1).read("none") == 0
+}
+
+// Every number of this range is spelled by a run of a's, so a longer run makes reading try each
+// one.
+fn runs_up_to(last: Int, max_splits: Size? = none) -> Style {
+  system: System = :alphabetic(["a", "aa"])
+  range = Range { from: 1, to: last }
+  match max_splits {
+    some(limit) => Style("runs", system, range, max_splits: limit)
+    none => Style("runs", system, range)
+  }
+}
+
+test "reading takes a step for each byte and 100,000 more, unless max_splits says otherwise" {
+  label = "a".repeat(40)
+  expect runs_up_to(100_040).read(label) fails :not_a_label
+  expect runs_up_to(100_041).read(label) fails :too_many_splits
+
+  limit = each(0, 7, 100_001)
+  expect runs_up_to(limit + 40, limit).read(label) fails :not_a_label
+  expect runs_up_to(limit + 41, limit).read(label) fails :too_many_splits
+}
+
+test "a fallback is searched within its own max_splits" {
+  label = "a".repeat(40)
+  patient = Style("s", :symbolic(["*"]), fallback: runs_up_to(50, 10), max_splits: 0)
+  expect patient.read(label) fails :not_a_label
+
+  hasty = Style("s", :symbolic(["*"]), fallback: runs_up_to(50, 9))
+  expect hasty.read(label) fails :too_many_splits
 }
