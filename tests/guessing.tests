@@ -1,4 +1,4 @@
-import counters { Guess, Numbering, Style, common_styles, guess }
+import counters { Guess, Numbering, Range, Style, common_styles, guess }
 
 fn summary(guesses: [Guess]) -> Text {
   guesses.map(found => "{found.style.name} {found.numbers}").join("; ")
@@ -58,6 +58,50 @@ test "a caller's own wrapping is kept" {
   chapters = counters.upper_roman.wrapped("Chapter ", "")
   [found] = guess(["Chapter I.", "Chapter II."], [chapters]) else panic("one style fits")
   expect found.style.write(3) == "Chapter III."
+}
+
+test "the list's punctuation goes outside a caller's own wrapping" {
+  articles = counters.decimal.wrapped("Art. ", "bis")
+  [found] = guess(["(Art. 1bis)", "(Art. 2bis)"], [articles]) else panic("one style fits")
+  expect found.style.prefix == "(Art. " and found.style.suffix == "bis)"
+  expect guess([each("Art. (1bis)", "(Art. 1)bis", "Art. (1)bis")], [articles]).is_empty()
+}
+
+test "with gaps, a label gets the lowest number that's above the last one" {
+  czech = Style("czech", :alphabetic(["c", "h", "ch", "i"]))
+  expect summary(guess(["c", "ch"], [czech], :with_gaps)) == "czech [1, 3]"
+  expect summary(guess(["c", "ch", "i"], [czech], :with_gaps)) == "czech [1, 3, 4]"
+  expect summary(guess(["c", "ch", "ch"], [czech], :with_gaps)) == "czech [1, 3, 6]"
+}
+
+test "a style isn't suggested if its fallback would write the list's lowest numbers" {
+  hex = Style("hex", :positional(counters.each_char("0123456789abcdef")), Range { from: 16 })
+  expect hex.readings("10") == [10, 16]
+  expect summary(guess(["1", "10"], [hex], :with_gaps)) == ""
+  expect summary(guess(["1", "10", "1a"], [hex], :with_gaps)) == "hex [1, 10, 26]"
+}
+
+test "guesses are ranked by their largest number, and not their first" {
+  expect fits_with_gaps("i l") == "lower-alpha [9, 12]; lower-repeated [9, 12]; lower-roman [1, 50]"
+}
+
+test "a negative number is ranked by how far it is from zero" {
+  binary = Style("binary", :positional(["0", "1"]))
+  styles = [counters.decimal, binary]
+  expect summary(guess(["-11", "-10"], styles)) == "binary [-3, -2]; decimal [-11, -10]"
+  expect summary(guess(["-11", "1"], styles, :with_gaps)) == "binary [-3, 1]; decimal [-11, 1]"
+  expect fits("-9223372036854775808") == "decimal [-9223372036854775808]"
+}
+
+test "ties keep the order of the styles" {
+  styles = [counters.lower_repeated, counters.lower_alpha]
+  expect summary(guess(["a", "b"], styles)) == "lower-repeated [1, 2]; lower-alpha [1, 2]"
+}
+
+test "guessing fails if a style's search gives up, since that style might have fit" {
+  runs = Style("runs", :alphabetic(["a", "aa"]), max_splits: 0)
+  expect guess(["aaa"], [counters.lower_alpha, runs]) fails :too_many_splits
+  expect guess(["a", "aaa"], [runs], :with_gaps) fails :too_many_splits
 }
 
 type Start = Int where 1 <= it <= 3999
