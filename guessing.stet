@@ -44,13 +44,56 @@ pub fn guess(
     every found in result { found.reproduces(labels, numbering) }
   }
 
-  claim if fails { fails :too_many_splits }
+  // Each guess is one of the styles, and isn't there for its fallback's labels alone.
+  claim if succeeds {
+    every found in result {
+      found.style.is_offered(styles) and not found.is_all_fallback()
+    }
+  }
+
+  // No way of numbering the list in one of the styles is missed.
+  claim if succeeds {
+    every possible: Guess {
+      if possible.style.is_offered(styles) and possible.reproduces(labels, numbering) {
+        possible.is_covered(result, labels, numbering)
+      }
+    }
+  }
+
+  // No guess has a number that's farther from zero than all of a later guess's.
+  claim if succeeds {
+    every j in 0..result.size {
+      every i in 0..j { is_no_farther(result[i].numbers, result[j].numbers) }
+    }
+  }
+
+  claim if fails {
+    fails :too_many_splits and any style in styles { style.has_shared_spelling() }
+  }
 
   first = labels.first() else return []
 
   var guesses = List<Guess>()
-  for plain in styles {
-    for (before, after) in punctuation {
+  for done, plain in styles {
+    for tried, (before, after) in punctuation {
+      invariant every found in guesses {
+        found.reproduces(labels, numbering)
+          and found.style.is_offered(styles)
+          and not found.is_all_fallback()
+      }
+
+      invariant every possible: Guess {
+        every i in 0..styles.size {
+          every k in 0..punctuation.size {
+            if (i < done or (i == done and k < tried))
+                and possible.style.is_punctuated(styles[i], punctuation[k])
+                and possible.reproduces(labels, numbering) {
+              possible.is_covered(guesses, labels, numbering)
+            }
+          }
+        }
+      }
+
       if first.bytes.starts_with(before) and first.bytes.ends_with(after) {
         style = plain.wrapped(before + plain.prefix, plain.suffix + after)
         guesses.append(style.fits(labels, numbering))
@@ -63,8 +106,20 @@ pub fn guess(
 }
 
 fn farthest_from_zero(numbers: [Int]) -> u64 {
+  claim every number in numbers { number.abs() <= result }
+  claim numbers.is_empty() or any number in numbers { number.abs() == result }
+
   var farthest: u64 = 0
-  for number in numbers { farthest = max(farthest, magnitude(number)) }
+  for done, number in numbers {
+    invariant if done == 0 {
+      farthest == 0
+    } else {
+      any i in 0..done { numbers[i].abs() == farthest }
+    }
+
+    farthest = max(farthest, magnitude(number))
+  }
+
   farthest
 }
 
@@ -72,14 +127,48 @@ fn farthest_from_zero(numbers: [Int]) -> u64 {
 fn Style.fits(self, labels: [Str], numbering: Numbering) -> List<Guess> fails ReadError {
   require labels.size > 0
   claim if succeeds {
-    every found in result { found.reproduces(labels, numbering) }
+    every found in result {
+      found.reproduces(labels, numbering) and found.style == self and not found.is_all_fallback()
+    }
   }
 
-  claim if fails { fails :too_many_splits }
+  claim if succeeds {
+    every possible: Guess {
+      if possible.style == self and possible.reproduces(labels, numbering) {
+        possible.is_covered(result, labels, numbering)
+      }
+    }
+  }
+
+  claim if fails { fails :too_many_splits and @has_shared_spelling() }
 
   var guesses = List<Guess>()
-  for start in @readings(labels[0]) {
+  starts = @readings(labels[0])
+  for done, start in starts {
+    invariant every found in guesses {
+      found.reproduces(labels, numbering) and found.style == self and not found.is_all_fallback()
+    }
+
+    invariant every possible: Guess {
+      every i in 0..done {
+        if possible.style == self
+            and possible.reproduces(labels, numbering)
+            and possible.numbers[0] == starts[i] {
+          possible.is_covered(guesses, labels, numbering)
+        }
+      }
+    }
+
+    prove every possible: Guess {
+      if possible.style == self
+          and possible.reproduces(labels, numbering)
+          and possible.numbers[0] == start {
+        @counts_as(possible.numbers, start, labels[1..], numbering)
+      }
+    }
+
     numbers = @count_from(start, labels[1..], numbering) else continue
+    prove Guess { style: self, numbers }.reproduces(labels, numbering)
 
     // Without this, a list that starts at 4000 would count as Roman because of the fallback.
     if numbers.any(number => @can_express(number)) { guesses.push(Guess { style: self, numbers }) }
@@ -91,17 +180,30 @@ fn Style.fits(self, labels: [Str], numbering: Numbering) -> List<Guess> fails Re
 // Returns start and then the numbers of the labels that follow it, or none if one doesn't fit.
 fn Style.count_from(self, start: Int, following: [Str], numbering: Numbering) -> List<Int>?
     fails ReadError {
-  claim if succeeds and result is some(numbers) {
-    numbers.size == following.size + 1 and numbers[0] == start and every i, label in following {
-      @label_of(numbers[i + 1]) == label and numbering.allows(numbers[i], numbers[i + 1])
+  claim if succeeds and result is some(numbers) { @counts_as(numbers, start, following, numbering) }
+  claim if succeeds {
+    every others: List<Int> {
+      if @counts_as(others, start, following, numbering) {
+        result is some(numbers) and is_no_higher(numbers, others)
+      }
     }
   }
 
-  claim if fails { fails :too_many_splits }
+  claim if fails { fails :too_many_splits and @has_shared_spelling() }
 
   var numbers: List<Int> = [start], last = start
   for done, label in following {
     invariant numbers.size == done + 1 and numbers[0] == start and numbers[done] == last
+    invariant every i in 0..done {
+      @label_of(numbers[i + 1]) == following[i] and numbering.allows(numbers[i], numbers[i + 1])
+    }
+
+    invariant every others: List<Int> {
+      if @counts_as(others, start, following, numbering) {
+        (every i in 0..done + 1 { numbers[i] <= others[i] })
+          and (numbering is :with_gaps or last == others[done])
+      }
+    }
 
     last = try @number_after(last, label, numbering)
     numbers.push(last)
@@ -111,6 +213,20 @@ fn Style.count_from(self, start: Int, following: [Str], numbering: Numbering) ->
 }
 
 fn Style.number_after(self, last: Int, label: Str, numbering: Numbering) -> Int? fails ReadError {
+  claim if succeeds and result is some(next) {
+    @label_of(next) == label and numbering.allows(last, next)
+  }
+
+  claim if succeeds {
+    every other: Int {
+      if @label_of(other) == label and numbering.allows(last, other) {
+        result is some(next) and next <= other
+      }
+    }
+  }
+
+  claim if fails { fails :too_many_splits and @has_shared_spelling() }
+
   match numbering {
     :consecutive => {
       next = try last.checked_add(1)
@@ -127,6 +243,60 @@ pub spec fn Guess.reproduces(self, labels: [Str], numbering: Numbering) -> Bool 
   @numbers.size == labels.size
     and (every i, label in labels { @style.label_of(@numbers[i]) == label })
     and every i in 1..@numbers.size { numbering.allows(@numbers[i - 1], @numbers[i]) }
+}
+
+// Whether this is one of the styles, as it is or with a list's punctuation around it.
+pub spec fn Style.is_offered(self, styles: [Style]) -> Bool {
+  any plain in styles {
+    any marks in punctuation { @is_punctuated(plain, marks) }
+  }
+}
+
+spec fn Style.is_punctuated(self, plain: Style, marks: (Text, Text)) -> Bool {
+  @name == plain.name
+    and @own == plain.own
+    and @fallbacks == plain.fallbacks
+    and @prefix == marks.0 + plain.prefix
+    and @suffix == plain.suffix + marks.1
+}
+
+pub spec fn Guess.is_all_fallback(self) -> Bool {
+  every number in @numbers { not @style.own.expresses(number) }
+}
+
+// Whether one of the guesses stands in for this one, unless the fallback would write them all.
+pub spec fn Guess.is_covered(self, guesses: [Guess], labels: [Str], numbering: Numbering) -> Bool {
+  any lowest: Guess {
+    lowest.style == @style
+      and lowest.reproduces(labels, numbering)
+      and is_no_higher(lowest.numbers, @numbers)
+      and (guesses.has(lowest) or lowest.is_all_fallback())
+  }
+}
+
+// Whether two lists start alike, and the first is never above the second.
+pub spec fn is_no_higher(numbers: [Int], others: [Int]) -> Bool {
+  numbers.size == others.size
+    and numbers.first() == others.first()
+    and every i, number in numbers { number <= others[i] }
+}
+
+pub spec fn is_no_farther(numbers: [Int], others: [Int]) -> Bool {
+  every number in numbers {
+    any other in others { number.abs() <= other.abs() }
+  }
+}
+
+spec fn Style.counts_as(
+  self,
+  numbers: [Int],
+  start: Int,
+  following: [Str],
+  numbering: Numbering,
+) -> Bool {
+  numbers.size == following.size + 1 and numbers[0] == start and every i, label in following {
+    @label_of(numbers[i + 1]) == label and numbering.allows(numbers[i], numbers[i + 1])
+  }
 }
 
 spec fn Numbering.allows(self, last: Int, next: Int) -> Bool {

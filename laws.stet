@@ -35,3 +35,24 @@ pub proof fn only_one_spelling_is_read(style: Style, one: Str, other: Str) {
 pub proof fn counter_is_never_empty(style: Style, number: Int) {
   claim style.write(number).size > style.prefix.size + style.suffix.size
 }
+
+// A list with no gaps is recognized, with its own numbers, if one of the styles wrote it and didn't
+// leave it all to a fallback.
+pub proof fn consecutive_list_is_recognized(labels: [Str], styles: [Style], written: Guess) {
+  require written.style.is_offered(styles), written.reproduces(labels, :consecutive)
+  require not written.is_all_fallback()
+
+  claim if guess(labels, styles, :consecutive) returns guesses { guesses.has(written) }
+}
+
+// With gaps, an ambiguous label may be taken for a lower number, but the style is still suggested.
+pub proof fn list_with_gaps_is_recognized(labels: [Str], styles: [Style], written: Guess) {
+  require written.style.is_offered(styles), written.reproduces(labels, :with_gaps)
+  require written.numbers.first() is some(start) and written.style.own.expresses(start)
+
+  claim if guess(labels, styles, :with_gaps) returns guesses {
+    any found in guesses {
+      found.style == written.style and is_no_higher(found.numbers, written.numbers)
+    }
+  }
+}
