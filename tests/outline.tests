@@ -74,3 +74,33 @@ test "levels that could run together are written, but not read" {
     expect Outline([decimal, style]).read("1.*") fails :levels_run_together(1)
   }
 }
+
+test "any ASCII character can be the separator, unless a counter could have it" {
+  for byte in 0..128 {
+    separator = "{Char(u8(byte))}"
+    outline = Outline([decimal, lower_roman, lower_alpha], separator)
+    label = ["-12", "xiv", "ab"].join(separator)
+    expect outline.write([-12, 14, 28]) == label
+
+    if "0123456789".contains(separator) {
+      expect outline.read(label) fails :levels_run_together(0)
+    } else if "ivxlcdm".contains(separator) {
+      expect outline.read(label) fails :levels_run_together(1)
+    } else if "abcdefghijklmnopqrstuvwxyz".contains(separator) {
+      expect outline.read(label) fails :levels_run_together(2)
+    } else {
+      expect outline.read(label) == [-12, 14, 28]
+    }
+  }
+}
+
+test "a label that stops or strays inside a suffix or a separator is refused" {
+  outline = Outline([decimal.wrapped("", ".)")], separator: " › ")
+  expect outline.read("1.) › 2.)") == [1, 2]
+  expect outline.read(each("1.", "1.é", "1.) ", "1.) 2.)", "1.) › ", "1.) › 2.")) fails :not_a_label
+}
+
+test "no numbers are written as nothing, which isn't read back" {
+  expect dotted().write([]) == "" and dotted().label_items([]).is_empty()
+  expect dotted().read("") fails :not_a_label
+}
