@@ -5,12 +5,14 @@ pub module
 must only panic explicitly
 
 import ./notation { Notation, Symbol, Weight }
+import ./proofs/characters
 
 part declaring
 part guessing
 part laws
 part outline
 part presets
+part proofs/outline
 part reading
 part writing
 

@@ -4,6 +4,8 @@
 // spelling of a smaller number. They differ only in `peel`, which finds that symbol, and in the
 // side that it goes on.
 
+import ./proofs/characters
+
 part proofs/notation
 
 pub type Kind = positional | alphabetic | additive | symbolic
@@ -205,6 +207,11 @@ pub spec fn Notation.has_shared_spelling(self, largest: Int) -> Bool {
       a < b <= largest and @peels_away(a) and @peels_away(b) and @spelled(a) == @spelled(b)
     }
   }
+}
+
+pub spec fn Notation.has_symbol_with(self, char: [u8]) -> Bool {
+  (any symbol in @symbols { symbol.bytes.contains(char) })
+    or (@zero is some(symbol) and symbol.bytes.contains(char))
 }
 
 // Whether peeling takes a number down to nothing.

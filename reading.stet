@@ -196,6 +196,20 @@ fn Tier.find(self, text: [u8], sign: Int, largest: u64) -> List<Int> fails ReadE
 
 // The claims are written in terms of these definitions, which are never compiled.
 
+// Whether the label of `written` means `number`: it's the only number with that label, or else the
+// only one in the range.
+pub spec fn Style.reads_as(self, written: Int, number: Int) -> Bool {
+  @label_of(number) == @label_of(written) and every other: Int {
+    if other != number and @label_of(other) == @label_of(written) {
+      @own.range.has(number) and not @own.range.has(other)
+    }
+  }
+}
+
+pub spec fn Style.is_ambiguous(self, written: Int) -> Bool {
+  every number: Int { not @reads_as(written, number) }
+}
+
 // Whether the style or one of its fallbacks has symbols that can run together in two ways.
 pub spec fn Style.has_shared_spelling(self) -> Bool {
   @own.has_shared_spelling() or any tier in @fallbacks { tier.has_shared_spelling() }

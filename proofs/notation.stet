@@ -115,3 +115,49 @@ proof fn two_share_a_spelling(notation: Notation, text: [u8], largest: u64, part
     pigeonhole_in_range(partials, partial => Int(partial.size), 0, text.size + 1)
   }
 }
+
+// A spelling is text, and has no characters but those of the symbols.
+pub proof fn spelling_is_utf8(notation: Notation, number: u64) {
+  claim is_utf8(notation.spelling_of(number))
+
+  spelled_is_utf8(notation, number)
+}
+
+proof fn spelled_is_utf8(notation: Notation, number: u64) {
+  decreases number
+  claim is_utf8(notation.spelled(number))
+
+  if number > 0 and notation.peel(number) is some(peeled) {
+    spelled_is_utf8(notation, peeled.rest)
+    utf8_join(notation.symbols[peeled.index], notation.spelled(peeled.rest))
+    utf8_join(notation.spelled(peeled.rest), notation.symbols[peeled.index])
+  }
+}
+
+pub proof fn spelling_lacks(notation: Notation, number: u64, char: [u8]) {
+  require characters.is_one_char(char), not notation.has_symbol_with(char)
+  claim not notation.spelling_of(number).contains(char)
+
+  spelled_lacks(notation, number, char)
+}
+
+proof fn spelled_lacks(notation: Notation, number: u64, char: [u8]) {
+  require characters.is_one_char(char), not notation.has_symbol_with(char)
+  decreases number
+  claim not notation.spelled(number).contains(char)
+
+  if number > 0 and notation.peel(number) is some(peeled) {
+    spelled_lacks(notation, peeled.rest, char)
+    spelled_is_utf8(notation, peeled.rest)
+    characters.joining_adds_no_char(
+      notation.symbols[peeled.index],
+      notation.spelled(peeled.rest),
+      char,
+    )
+    characters.joining_adds_no_char(
+      notation.spelled(peeled.rest),
+      notation.symbols[peeled.index],
+      char,
+    )
+  }
+}
