@@ -56,3 +56,31 @@ pub proof fn list_with_gaps_is_recognized(labels: [Str], styles: [Style], writte
     }
   }
 }
+
+// A multilevel label reads back if its levels don't run together, and each number is in the range
+// of a reversible style. As for one level, the search can only give up if symbols run together.
+pub proof fn outline_reads_back(outline: Outline, numbers: [Int]) {
+  require numbers.size > 0
+  require every depth, number in numbers {
+    style = outline.level(depth)
+    style.is_reversible() and style.own.range.has(number) and not outline.runs_together(depth)
+  }
+
+  claim if outline.read(outline.write(numbers)) returns read_back { read_back == numbers }
+  claim if outline.read(outline.write(numbers)) fails problem {
+    problem is :too_many_splits and any style in outline.levels { style.has_shared_spelling() }
+  }
+
+  prove every depth, number in numbers { outline.level(depth).reads_as(number, number) }
+}
+
+// Whatever the styles are, a level that's read comes back just as its own style would read it.
+pub proof fn level_reads_as_it_would_alone(outline: Outline, numbers: [Int], depth: Int) {
+  require 0 <= depth < numbers.size
+
+  claim if outline.read(outline.write(numbers)) returns read_back {
+    style = outline.style_at(depth)
+    read_back.size == numbers.size
+      and if style.read(style.write(numbers[depth])) returns alone { read_back[depth] == alone }
+  }
+}
