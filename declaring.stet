@@ -69,7 +69,32 @@ pub fn Style.new(
     }
   }
 
+  // A declaration is accepted exactly when it's valid, and the style is what was declared.
+  claim succeeds
+    == (system.is_valid()
+      and negative.size > 0
+      and max_symbols >= 1
+      and if range is some(declared) { declared.from <= declared.to })
+  claim if succeeds {
+    result.name == name and result.prefix == "" and result.suffix == ""
+  }
+
+  claim if succeeds { system.is_declared_in(result.own.notation) }
   claim if succeeds and range is some(declared) { result.own.range == declared }
+  claim if succeeds and range is none {
+    result.own.range.to == Int.max_value()
+      and result.own.range.from == match system {
+        :positional(_) => Int.min_value()
+        :additive(_) => 0
+        :alphabetic(_) | :symbolic(_) => 1
+      }
+  }
+
+  claim if succeeds {
+    result.own.negative == negative
+      and result.own.max_symbols == max_symbols
+      and result.own.max_splits == max_splits
+  }
 
   own = Tier {
     notation: system.notation(),
@@ -93,7 +118,13 @@ pub fn Style.new(
 
 // Returns this style with other text around each label, as in "(iv)". That includes the labels that
 // its fallback writes.
-pub fn Style.wrapped(self, prefix: Str, suffix: Str) -> Style { Style { ..self, prefix, suffix } }
+pub fn Style.wrapped(self, prefix: Str, suffix: Str) -> Style {
+  claim every number: Int {
+    result.label_of(number) == prefix + @bare_label_of(number) + suffix
+  }
+
+  Style { ..self, prefix, suffix }
+}
 
 fn System.natural_range(self) -> Range {
   match self {
@@ -104,6 +135,9 @@ fn System.natural_range(self) -> Range {
 }
 
 fn System.notation(self) -> Notation fails StyleError {
+  claim succeeds == @is_valid()
+  claim if succeeds { @is_declared_in(result) }
+
   match self {
     :positional(digits) => {
       symbols = checked_symbols(digits, least: 2)
@@ -122,12 +156,32 @@ fn System.notation(self) -> Notation fails StyleError {
 }
 
 fn weighted(terms: [(Int, Text)]) -> Notation fails StyleError {
+  claim succeeds == are_valid_terms(terms)
+  claim if succeeds { result.kind is :additive and has_terms(result, terms) }
+
   var sorted = terms.sorted_by(term => term.0)
   sorted.reverse()
+  prove is_permutation(sorted, terms)
+  prove are_valid_terms(sorted) == are_valid_terms(terms)
+  prove every j in 0..sorted.size {
+    every i in 0..j { sorted[i].0 >= sorted[j].0 }
+  }
+
   declared = checked_symbols(sorted.map(term => term.1), least: 1)
 
   var symbols = List<Symbol>(), weights = List<Weight>(), zero: Symbol? = none
   for index, symbol in declared {
+    invariant every j in 0..index {
+      sorted[j].0 >= 0 and every i in 0..j { sorted[i].0 > sorted[j].0 }
+    }
+
+    invariant weights.size == symbols.size
+      and symbols.size == if zero is none { index } else { index - 1 }
+    invariant every i in 0..symbols.size { weights[i] == sorted[i].0 and symbols[i] == sorted[i].1 }
+    invariant if zero is some(nothing) {
+      index > 0 and sorted[index - 1].0 == 0 and sorted[index - 1].1 == nothing
+    }
+
     weight = sorted[index].0
     if weight < 0 { fail :negative_weight(weight) }
     if index > 0 and weight == sorted[index - 1].0 { fail :repeated_weight(weight) }
@@ -145,14 +199,80 @@ fn weighted(terms: [(Int, Text)]) -> Notation fails StyleError {
 
 // A symbol that's empty or repeated would give two items of a list the same label.
 fn checked_symbols(texts: [Text], least: Int) -> List<Symbol> fails StyleError {
+  claim succeeds == are_valid_symbols(texts, least)
+  claim if succeeds { are_same(result, texts) }
+
   if texts.size < least { fail :too_few_symbols(least) }
 
   var symbols = List<Symbol>(), seen = Set<Text>()
-  for text in texts {
+  for done, text in texts {
+    invariant are_same(symbols, texts[..done]) and are_valid_symbols(texts[..done], 0)
+    invariant every each: Text { seen.has(each) == texts[..done].has(each) }
+
     symbols.push(Symbol.of(text) else fail :empty_symbol)
     if seen.has(text) { fail :repeated_symbol(text) }
     seen.add(text)
   }
 
   symbols
+}
+
+// The claims are written in terms of these definitions, which are never compiled.
+
+pub spec fn System.is_valid(self) -> Bool {
+  match self {
+    :positional(symbols) | :alphabetic(symbols) => are_valid_symbols(symbols, 2)
+    :symbolic(symbols) => are_valid_symbols(symbols, 1)
+    :additive(terms) => are_valid_terms(terms)
+  }
+}
+
+spec fn are_valid_symbols(texts: [Text], least: Int) -> Bool {
+  texts.size >= least and every j, text in texts {
+    text.size > 0 and every i in 0..j { texts[i] != text }
+  }
+}
+
+spec fn are_valid_terms(terms: [(Int, Text)]) -> Bool {
+  terms.size >= 1 and every j, term in terms {
+    term.0 >= 0
+      and term.1.size > 0
+      and every i in 0..j { terms[i].0 != term.0 and terms[i].1 != term.1 }
+  }
+}
+
+spec fn System.is_declared_in(self, notation: Notation) -> Bool {
+  match self {
+    :positional(digits) => notation.kind is :positional
+      and are_same(notation.symbols, digits)
+      and notation.zero is some(zero)
+      and digits.first() is some(first)
+      and zero == first
+    :alphabetic(letters) =>
+      notation.kind is :alphabetic and are_same(notation.symbols, letters) and notation.zero is none
+    :symbolic(marks) =>
+      notation.kind is :symbolic and are_same(notation.symbols, marks) and notation.zero is none
+    :additive(terms) => notation.kind is :additive and has_terms(notation, terms)
+  }
+}
+
+spec fn are_same(symbols: [Symbol], texts: [Text]) -> Bool {
+  symbols.size == texts.size and every i, text in texts { symbols[i] == text }
+}
+
+// Whether the notation has these terms and no others, from the heaviest down.
+spec fn has_terms(notation: Notation, terms: [(Int, Text)]) -> Bool {
+  weights = notation.weights
+  (every j, weight in weights {
+    every i in 0..j { weights[i] > weight }
+  })
+    and (every term in terms { is_term_of(notation, term) })
+    and terms.size == weights.size + if notation.zero is none { 0 } else { 1 }
+}
+
+spec fn is_term_of(notation: Notation, term: (Int, Text)) -> Bool {
+  if term.0 == 0 { return notation.zero is some(zero) and zero == term.1 }
+  any i, weight in notation.weights {
+    weight == term.0 and notation.symbols.get(i) is some(symbol) and symbol == term.1
+  }
 }

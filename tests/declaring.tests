@@ -27,3 +27,11 @@ test "the options are checked" {
 }
 
 expect "{StyleError.too_few_symbols(2)}" == "this system needs at least 2 symbols"
+
+test "the edges of a declaration are accepted" {
+  heaviest = Style("s", :additive([(1, "I"), (Int.max_value(), "∞")]))
+  expect heaviest.write(Int.max_value()) == "∞" and heaviest.read("∞") == Int.max_value()
+
+  lone = Style("s", :additive([(0, "N")]), Range { from: 0, to: 0 }, max_symbols: 1)
+  expect lone.write(0) == "N" and lone.write(1) == "1"
+}
