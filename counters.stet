@@ -29,7 +29,11 @@ pub type Style {
 // The numbers that a style applies to, including both ends.
 pub data Range { from: Int = Int.min_value(), to: Int = Int.max_value() }
 
-pub fn Range.has(self, number: Int) -> Bool { @from <= number <= @to }
+pub fn Range.has(self, number: Int) -> Bool {
+  claim result == (number >= @from and number <= @to)
+
+  @from <= number <= @to
+}
 
 // How one style in a chain of fallbacks writes numbers.
 type Tier { notation: Notation, range: Range, negative: Symbol, max_symbols: Int, max_splits: Size }

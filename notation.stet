@@ -30,6 +30,15 @@ fn Notation.peel(self, number: u64) -> Peeled? {
   claim if result is some(peeled) { @value_of(peeled) == number }
   claim (result is none) == (@kind is :additive and every weight in @weights { weight > number })
 
+  // Those settle a digit or a letter. A mark or a numeral could still be the wrong one.
+  claim if result is some(peeled) and @kind is :symbolic {
+    peeled.index == (number - 1) % @symbols.size and (peeled.rest == 0) == (number <= @symbols.size)
+  }
+
+  claim if result is some(peeled) and @kind is :additive {
+    every i in 0..peeled.index { @weights[i] > number }
+  }
+
   count = u64(@symbols.size)
   match @kind {
     :positional => Peeled { index: Size(number % count), rest: number / count }
@@ -46,7 +55,11 @@ fn Notation.peel(self, number: u64) -> Peeled? {
 }
 
 // The outer symbol is the last digit of 123, but the first numeral of CXXIII.
-fn Notation.peels_from_end(self) -> Bool { @kind is :positional | :alphabetic }
+fn Notation.peels_from_end(self) -> Bool {
+  claim result == (@kind is not :additive | :symbolic)
+
+  @kind is :positional | :alphabetic
+}
 
 // Returns none if the symbols can't make the number, or if it takes more than max_symbols of them.
 pub fn Notation.spell(self, number: u64, max_symbols: Int) -> Text? {

@@ -103,6 +103,11 @@ pub fn Style.readings(self, label: Str) -> List<Int> fails ReadError {
 
 // Returns whether each of these numbers reads back as itself. It tries them one by one.
 pub fn Style.is_reversible_over(self, numbers: Range) -> Bool {
+  spec all_read_back = every number in numbers.from..=numbers.to { @reads_as(number, number) }
+
+  claim if result { all_read_back }
+  claim if not result { not all_read_back or @has_shared_spelling() }
+
   for number in numbers.from..=numbers.to {
     read_back = @read(@write(number)) catch _ { return false }
     if read_back != number { return false }
