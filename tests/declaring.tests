@@ -35,3 +35,26 @@ test "the edges of a declaration are accepted" {
   lone = Style("s", :additive([(0, "N")]), Range { from: 0, to: 0 }, max_symbols: 1)
   expect lone.write(0) == "N" and lone.write(1) == "1"
 }
+
+test "each refusal says what's wrong" {
+  problems: List<StyleError> = [
+    :empty_symbol,
+    :repeated_symbol("a"),
+    :negative_weight(-5),
+    :repeated_weight(1),
+    :empty_range,
+    :empty_negative_sign,
+    :no_room_for_symbols,
+    :no_levels,
+  ]
+  expect problems.map(problem => "{problem}") == [
+    "a symbol is empty",
+    "the symbol \"a\" is listed twice",
+    "the weight -5 is negative",
+    "the weight 1 is listed twice",
+    "the range ends before it starts",
+    "the negative sign is empty",
+    "max_symbols has to be at least 1",
+    "an outline needs at least one level",
+  ]
+}

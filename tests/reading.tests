@@ -1,4 +1,4 @@
-import counters { Range, Style, System, decimal, footnotes, lower_alpha, upper_roman }
+import counters { Range, ReadError, Style, System, decimal, footnotes, lower_alpha, upper_roman }
 
 test "every Roman numeral reads back" {
   expect upper_roman.is_reversible_over(Range { from: -5, to: 4005 })
@@ -109,4 +109,28 @@ test "a fallback is searched within its own max_splits" {
 
   hasty = Style("s", :symbolic(["*"]), fallback: runs_up_to(50, 9))
   expect hasty.read(label) fails :too_many_splits
+}
+
+test "a reversible style can need a higher max_splits if its fallback's symbols overlap" {
+  tally = Style("tally", :symbolic(["a"]), Range { from: 1, to: 40 }, runs_up_to(200_000))
+  expect tally.read(tally.write(40)) fails :too_many_splits
+
+  patient =
+    Style("tally", :symbolic(["a"]), Range { from: 1, to: 40 }, runs_up_to(200_000, 200_000))
+  expect patient.read(patient.write(40)) == 40
+}
+
+test "each refusal says what's wrong" {
+  problems: List<ReadError> = [
+    :not_a_label,
+    :ambiguous([3, 5]),
+    :too_many_splits,
+    :levels_run_together(1),
+  ]
+  expect problems.map(problem => "{problem}") == [
+    "the style doesn't write any number in this way",
+    "the style gives this label to 2 different numbers",
+    "the label splits into symbols in more ways than max_splits allows",
+    "nothing marks where the level at depth 1 ends",
+  ]
 }
