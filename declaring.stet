@@ -163,9 +163,6 @@ fn weighted(terms: [(Int, Text)]) -> Notation fails StyleError {
   sorted.reverse()
   prove is_permutation(sorted, terms)
   prove are_valid_terms(sorted) == are_valid_terms(terms)
-  prove every j in 0..sorted.size {
-    every i in 0..j { sorted[i].0 >= sorted[j].0 }
-  }
 
   declared = checked_symbols(sorted.map(term => term.1), least: 1)
 
@@ -206,7 +203,6 @@ fn checked_symbols(texts: [Text], least: Int) -> List<Symbol> fails StyleError {
 
   var symbols = List<Symbol>(), seen = Set<Text>()
   for done, text in texts {
-    invariant are_same(symbols, texts[..done]) and are_valid_symbols(texts[..done], 0)
     invariant every each: Text { seen.has(each) == texts[..done].has(each) }
 
     symbols.push(Symbol.of(text) else fail :empty_symbol)

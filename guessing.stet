@@ -145,10 +145,6 @@ fn Style.fits(self, labels: [Str], numbering: Numbering) -> List<Guess> fails Re
   var guesses = List<Guess>()
   starts = @readings(labels[0])
   for done, start in starts {
-    invariant every found in guesses {
-      found.reproduces(labels, numbering) and found.style == self and not found.is_all_fallback()
-    }
-
     invariant every possible: Guess {
       every i in 0..done {
         if possible.style == self
@@ -156,14 +152,6 @@ fn Style.fits(self, labels: [Str], numbering: Numbering) -> List<Guess> fails Re
             and possible.numbers[0] == starts[i] {
           possible.is_covered(guesses, labels, numbering)
         }
-      }
-    }
-
-    prove every possible: Guess {
-      if possible.style == self
-          and possible.reproduces(labels, numbering)
-          and possible.numbers[0] == start {
-        @counts_as(possible.numbers, start, labels[1..], numbering)
       }
     }
 
@@ -194,9 +182,6 @@ fn Style.count_from(self, start: Int, following: [Str], numbering: Numbering) ->
   var numbers: List<Int> = [start], last = start
   for done, label in following {
     invariant numbers.size == done + 1 and numbers[0] == start and numbers[done] == last
-    invariant every i in 0..done {
-      @label_of(numbers[i + 1]) == following[i] and numbering.allows(numbers[i], numbers[i + 1])
-    }
 
     invariant every others: List<Int> {
       if @counts_as(others, start, following, numbering) {
@@ -264,7 +249,8 @@ pub spec fn Guess.is_all_fallback(self) -> Bool {
   every number in @numbers { not @style.own.expresses(number) }
 }
 
-// Whether one of the guesses stands in for this one, unless the fallback would write them all.
+// Whether the guesses have this one, or one that only differs by reading later labels as lower
+// numbers. That may be left out if the fallback would write all of those numbers.
 pub spec fn Guess.is_covered(self, guesses: [Guess], labels: [Str], numbering: Numbering) -> Bool {
   any lowest: Guess {
     lowest.style == @style

@@ -70,8 +70,6 @@ pub proof fn outline_reads_back(outline: Outline, numbers: [Int]) {
   claim if outline.read(outline.write(numbers)) fails problem {
     problem is :too_many_splits and any style in outline.levels { style.has_shared_spelling() }
   }
-
-  prove every depth, number in numbers { outline.level(depth).reads_as(number, number) }
 }
 
 // Whatever the styles are, a level that's read comes back just as its own style would read it.

@@ -59,6 +59,7 @@ pub fn Outline.read(self, label: Str) -> List<Int> fails ReadError {
     }
   }
 
+  // Levels that run together are never read, even where only one cut would make sense.
   claim if succeeds {
     every depth in 0..result.size { not @runs_together(depth) }
   }
@@ -85,23 +86,17 @@ pub fn Outline.read(self, label: Str) -> List<Int> fails ReadError {
 
     depth = numbers.size
     size = @level_size(depth, rest)
-    prove every written: List<Int> {
-      if @writes(written, label) {
-        @starts_with_level(rest, depth, written[depth])
-          and is_utf8(@level(depth).label_of(written[depth]))
-      }
-    } by {
-      label_starts_with_level(self, written, depth)
-      label_is_utf8(@level(depth), written[depth])
-    }
 
+    // However the label was written, the cut is where this level's own label ends.
     prove every written: List<Int> {
       if @writes(written, label) {
         rest[..size] == @level(depth).label_of(written[depth])
+          and is_utf8(rest[..size])
           and (size == rest.size) == (depth == written.size - 1)
       }
     } by {
       label_starts_with_level(self, written, depth)
+      label_is_utf8(@level(depth), written[depth])
     }
 
     numbers.push(@style_at(depth).read(rest[..size].utf8() else fail :not_a_label))

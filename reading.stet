@@ -90,10 +90,6 @@ pub fn Style.readings(self, label: Str) -> List<Int> fails ReadError {
       if @label_of(candidates[i]) == label { numbers.has(candidates[i]) }
     }
 
-    invariant every each in numbers {
-      every i in done..candidates.size { each < candidates[i] }
-    }
-
     // This is what makes reading strict. It refuses "-0", and "4" where the style would write "IV".
     if @write(number) == label { numbers.push(number) }
   }
@@ -139,10 +135,10 @@ fn Style.candidates(self, text: [u8]) -> List<Int> fails ReadError {
   }
 
   if text.to_int() is some(number) { numbers.push(number) }
+
+  // A label comes from one of the tiers or is in decimal, and all of those have now been tried.
   prove every number: Int {
     if @bare_label_of(number) == text { numbers.has(number) }
-  } by {
-    label_has_a_source(@fallbacks, number)
   }
 
   numbers.sort()
@@ -234,9 +230,4 @@ pub spec fn is_rising(numbers: [Int]) -> Bool {
 
 spec fn Tier.writes(self, number: Int, text: [u8]) -> Bool {
   @expresses(number) and @label_of(number) == text
-}
-
-proof fn label_has_a_source(tiers: [Tier], number: Int) {
-  claim first_label(tiers, number) == signed_decimal(number)
-    or any tier in tiers { tier.writes(number, first_label(tiers, number)) }
 }

@@ -12,19 +12,11 @@ pub proof fn is_in_one_or_other(left: [u8], right: [u8], char: [u8], at: Int) {
   claim if appears_at(left + right, char, at) {
     appears_at(left, char, at) or appears_at(right, char, at - left.size)
   }
-
-  if 0 <= at < left.size < at + char.size { prove is_continuation_byte(char, left.size - at) }
 }
 
 pub proof fn joining_adds_no_char(left: [u8], right: [u8], char: [u8]) {
   require is_one_char(char), right.is_boundary(0)
   claim if (left + right).contains(char) { left.contains(char) or right.contains(char) }
-
-  prove every at in 0..left.size + right.size + 1 {
-    if appears_at(left + right, char, at) { left.contains(char) or right.contains(char) }
-  } by {
-    is_in_one_or_other(left, right, char, at)
-  }
 }
 
 pub proof fn counts_as_one_char(bytes: [u8]) {

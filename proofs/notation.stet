@@ -116,7 +116,6 @@ proof fn two_share_a_spelling(notation: Notation, text: [u8], largest: u64, part
   }
 }
 
-// A spelling is text, and has no characters but those of the symbols.
 pub proof fn spelling_is_utf8(notation: Notation, number: u64) {
   claim is_utf8(notation.spelling_of(number))
 
@@ -130,10 +129,10 @@ proof fn spelled_is_utf8(notation: Notation, number: u64) {
   if number > 0 and notation.peel(number) is some(peeled) {
     spelled_is_utf8(notation, peeled.rest)
     utf8_join(notation.symbols[peeled.index], notation.spelled(peeled.rest))
-    utf8_join(notation.spelled(peeled.rest), notation.symbols[peeled.index])
   }
 }
 
+// A spelling has no characters but those of the symbols.
 pub proof fn spelling_lacks(notation: Notation, number: u64, char: [u8]) {
   require characters.is_one_char(char), not notation.has_symbol_with(char)
   claim not notation.spelling_of(number).contains(char)

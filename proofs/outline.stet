@@ -15,6 +15,7 @@ spec fn Outline.label_from(self, numbers: [Int], depth: Int) -> [u8] {
   }
 }
 
+// A label is defined from its last level, but it's read from its first.
 proof fn label_splits(outline: Outline, numbers: [Int], depth: Int) {
   require 0 <= depth < numbers.size
   decreases numbers.size - depth
@@ -25,10 +26,7 @@ proof fn label_splits(outline: Outline, numbers: [Int], depth: Int) {
       outline.label_of(numbers[..depth]) + outline.separator + outline.label_from(numbers, depth)
     }
 
-  if depth + 1 < numbers.size {
-    label_splits(outline, numbers, depth + 1)
-    prove numbers[..depth + 1][..depth] == numbers[..depth]
-  }
+  if depth + 1 < numbers.size { label_splits(outline, numbers, depth + 1) }
 }
 
 // Whether the text is a number's label at this depth, either alone or with the next level after it.
@@ -47,8 +45,6 @@ proof fn label_starts_with_level(outline: Outline, numbers: [Int], depth: Int) {
 
   if depth + 1 < numbers.size {
     counter_is_utf8(outline.level(depth + 1), numbers[depth + 1])
-    prove outline.label_from(numbers, depth + 1)
-      .starts_with(outline.level(depth + 1).label_of(numbers[depth + 1]))
   }
 }
 
@@ -72,54 +68,38 @@ proof fn level_ends_at_mark(outline: Outline, text: [u8], depth: Int, number: In
   style = outline.level(depth)
   joint = outline.joint(depth)
   mark = first_char(joint)
-  counter = style.bare_label_of(number)
-  counter_is_utf8(style, number)
   prove joint.is_boundary(0) and joint.is_boundary(style.suffix.size)
-  prove characters.is_one_char(mark) and joint.starts_with(mark)
   counter_lacks(style, number, mark)
 
+  // The mark isn't inside the counter, and it can't start there and end in what comes after it.
+  counter = style.bare_label_of(number)
   after = text[style.prefix.size + counter.size..]
-  prove after == style.suffix or after.starts_with(joint)
-  prove after.is_empty() or after.starts_with(mark)
-  prove text[style.prefix.size + 1..] == counter[1..] + after
   prove every at in 0..counter.size - 1 { not appears_at(counter[1..] + after, mark, at) } by {
     characters.is_in_one_or_other(counter[1..], after, mark, at)
   }
 }
 
+// What `first_chars(1)` claims of its result makes that the first character.
 proof fn first_char_is_one_char(text: [u8], mark: [u8]) {
   require text.is_boundary(0), text.starts_with(mark), text.is_boundary(mark.size)
   require mark.char_count() == min(1, text.char_count())
   claim mark == first_char(text) and mark.is_empty() == text.is_empty()
 
-  if text.size > 0 {
-    characters.counts_as_one_char(text)
-    characters.counts_as_one_char(mark)
-  }
+  if text.size > 0 { characters.counts_as_one_char(text) }
 }
 
+// A level is passed to its style as text, so the cut must leave valid UTF-8.
 proof fn label_is_utf8(style: Style, number: Int) {
   claim is_utf8(style.label_of(number))
 
   counter_is_utf8(style, number)
   utf8_join(style.prefix, style.bare_label_of(number))
-  utf8_join(style.prefix + style.bare_label_of(number), style.suffix)
 }
 
 proof fn counter_is_utf8(style: Style, number: Int) {
   claim is_utf8(style.bare_label_of(number)) and style.bare_label_of(number).size > 0
 
-  label_has_a_source(style.fallbacks, number)
   tier_label_is_utf8(style.own, number)
-  prove every tier in style.fallbacks {
-    if tier.expresses(number) {
-      is_utf8(tier.label_of(number)) and tier.label_of(number).size > 0
-    }
-  } by {
-    tier_label_is_utf8(tier, number)
-  }
-
-  utf8_ascii(signed_decimal(number))
 }
 
 proof fn tier_label_is_utf8(tier: Tier, number: Int) {
@@ -133,19 +113,15 @@ proof fn tier_label_is_utf8(tier: Tier, number: Int) {
   }
 }
 
+// A counter's first byte is left out, since its sign may be the mark, as in "-1--2".
 proof fn counter_lacks(style: Style, number: Int, char: [u8]) {
   require characters.is_one_char(char), not style.may_contain(char)
   claim lacks_after_start(style.bare_label_of(number), char)
 
-  label_has_a_source(style.fallbacks, number)
   tier_label_lacks(style.own, number, char)
   prove every tier in style.fallbacks {
     if tier.expresses(number) { lacks_after_start(tier.label_of(number), char) }
-  } by {
-    tier_label_lacks(tier, number, char)
   }
-
-  decimal_lacks(number, char)
 }
 
 spec fn lacks_after_start(counter: [u8], char: [u8]) -> Bool {
@@ -157,26 +133,7 @@ proof fn tier_label_lacks(tier: Tier, number: Int, char: [u8]) {
   claim if tier.expresses(number) { lacks_after_start(tier.label_of(number), char) }
 
   if tier.expresses(number) {
-    spelling = tier.notation.spelling_of(u64(number.abs()))
-    tier_label_is_utf8(tier, number)
     notation.spelling_is_utf8(tier.notation, u64(number.abs()))
     notation.spelling_lacks(tier.notation, u64(number.abs()), char)
-    characters.joining_adds_no_char(tier.negative.bytes[1..], spelling, char)
-    if number < 0 {
-      prove tier.label_of(number)[1..] == tier.negative.bytes[1..] + spelling
-    } else {
-      prove every at in 0..spelling.size {
-        if appears_at(spelling[1..], char, at) { appears_at(spelling, char, at + 1) }
-      }
-    }
   }
-}
-
-proof fn decimal_lacks(number: Int, char: [u8]) {
-  require characters.is_one_char(char), not "0123456789".bytes.contains(char)
-  claim lacks_after_start(signed_decimal(number), char)
-
-  prove every byte in signed_decimal(number)[1..] { '0' <= byte <= '9' }
-  prove char.size == 1 or is_continuation_byte(char, 1)
-  prove not appears_at("0123456789", char, char[0] - '0')
 }
