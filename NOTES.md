@@ -3,6 +3,7 @@
 - **What is a "reversible" style?** SPEC.md doesn't say. Here it's one in which no two numbers of its range share a label. Other styles can still be declared and written, and reading a shared label fails with the numbers that share it.
 - **What if a fallback's label is also the label of a number in the range?** Binary from 0 to 255 writes both 8 and 1000 as "1000". SPEC.md promises that the range reads back, so `read` gives 8, and `readings` gives both.
 - **How long may a label get?** SPEC.md says "any integer", but the largest one is exabytes of daggers. A number that needs more than `max_symbols` symbols counts as one that the style can't express.
+- **May reading give up on a reversible style?** Rule 2 says no, but it does if the symbols of the style or a fallback overlap so much that the search passes `max_splits`. Forty a's can be a tally's only label for 40, and still split in too many ways for a fallback with "a" and "aa". It fails with `:too_many_splits`, never with a wrong number, and a higher limit reads it.
 
 ## Rules that must always hold
 1. Every integer gets a label. A number that my style can't express is written by its fallback, and no other number is.
@@ -17,7 +18,9 @@
 - Positional and alphabetic styles need two symbols or more.
 - Labels are compared byte for byte. Case, spaces and Unicode normalization all count.
 - A fallback's labels have its own sign, and the wrapping of the style that was asked.
-- A style isn't suggested if its fallback would write every label. So an empty list gets no guesses.
+- With gaps, a label that could be several numbers gets the lowest that's above the item before it.
+- A style isn't suggested if its fallback would write every label, going by those lowest numbers. So hexadecimal from 16 up isn't suggested for "1", "10", and an empty list gets no guesses.
+- Guesses that tie keep the order of the styles. If one style's search gives up, the whole guess fails.
 - A list that counts down, or repeats a number, gets no guesses.
 - In `label_items`, a level that's skipped counts as having had its first item.
 - An outline writes no numbers as "", which it doesn't read back.

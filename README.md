@@ -68,21 +68,40 @@ Reading needs each counter to be followed by a character that can't be part of i
 ## Guessing
 `guess(labels, styles = common_styles, numbering = :consecutive)` returns each style that fits, with the items' numbers. Pass `numbering: :with_gaps` if items may be missing. It recognizes the punctuation in `1.`, `1)`, `1:`, `(1)` and `[1]`.
 
-The guess with the smallest numbers is first. So "i" is a letter after "h", a numeral before "ii", and by itself a numeral first and a letter second.
+The guess with the smallest numbers is first, going by the one that's farthest from zero. So "i" is a letter after "h", a numeral before "ii", and by itself a numeral first and a letter second.
 
 ## What's proved
-For every style, number and label:
-- A number is written by the first style in the chain of fallbacks that can express it, or else in decimal, and its counter is never empty.
-- A label is only read as a number that's written exactly so, and it's only called `:not_a_label` if there's no such number. `readings` returns all of them.
-- A number in the range never reads back as a different one. In a reversible style it reads back as itself, unless the search gives up with `:too_many_splits`. That can only happen if the symbols of the style, or of a fallback, can run together in two ways.
-- Each guess reproduces every label, with numbers that are consecutive or rising, as you asked.
-- A multilevel label is only read as numbers that are written exactly so.
-- No index or sum is out of range, apart from a count of a document's items that passes the largest Int.
+These hold for every style, number and label. Only symbols that can run together in two ways, in a style or one of its fallbacks, can make a read or a guess give up with `:too_many_splits`.
 
-Reading gets its strictness by writing each candidate number again, so that's checked on every call as well.
+**Declaring and writing**
+- A declaration is accepted exactly when it's valid, and the style has the symbols, weights, range, sign and limits that were declared.
+- A number is written by the first style in the chain of fallbacks that can express it, or else in decimal, and its counter is never empty.
+
+**Reading**
+- A label is only read as a number that's written exactly so, and it's only called `:not_a_label` if there's no such number. `readings` returns all of them.
+- A label that two numbers in the range share is never read as one of them.
+- A number in the range never reads back as a different one. In a reversible style it reads back as itself, unless the search gives up.
+- `is_reversible_over` says yes only if each number's label means that number. It says no only if one doesn't, or if symbols can run together.
+
+**Multilevel labels**
+- A label is only read as numbers that are written exactly so, and it's only called `:not_a_label` if there are none.
+- It's never cut in the wrong place: if it's read, it has as many levels as it was written with, and each comes back as it would alone.
+- `:levels_run_together` is only given for a level whose counter is followed by nothing, or by a character that could be in a counter. That's a decimal digit, or a character that the level's style or a fallback has in a symbol, or after the start of its sign. A label with such a level is never read.
+- If there's no such level, and each number is in the range of a reversible style, the label reads back, unless the search gives up.
+
+**Guessing**
+- Each guess is one of the styles that you offered, with any punctuation outside its own wrapping. It reproduces every label, with numbers that are consecutive or rising, as you asked, and the style itself expresses at least one of them.
+- A consecutive list that an offered style wrote is found with its own numbers, unless the fallback wrote all of it.
+- A list with gaps is found with the same first number, and later ones that are no higher. It can only be left out if the fallback would write all of such numbers.
+- The guesses are in order of how far their numbers get from zero.
+
+No index or sum in the package is out of range, apart from a count of a document's items that passes the largest Int. That one is checked at run time. Reading gets its strictness by writing each candidate number again, so that's checked on every call as well.
 
 ## What's only tested
-- That each system picks the right symbols for a number. Generated styles are compared with a plain model, and the Roman numerals with a table.
-- That the ready-made styles are reversible.
-- That `guess` finds the styles that do fit, and how it ranks them.
-- That a multilevel label reads back, and that `label_items` counts correctly.
+- That the four systems count as those of CSS do. The step that picks each symbol is proved, but whole labels are only compared with a plain model that was written here, and the Roman numerals with a table.
+- The ready-made styles: each of their symbols, and that they're reversible.
+- The defaults of the options, which `StyleError` an invalid declaration gets, and the wording of each failure.
+- The exact step at which reading gives up.
+- Which punctuation `guess` recognizes, the order of guesses that tie, and that it gives only one guess for each style, punctuation and first number. Generated lists are compared with a model that tries every numbering.
+- Which level's failure a multilevel label gets if several would fail, and the numbers that its `:ambiguous` lists.
+- That `label_items` counts correctly.
