@@ -6,6 +6,9 @@ part of counters
 pub type Outline { levels: List<Style>, separator: Text } where levels.size > 0
 
 pub fn Outline.new(levels: [Style], separator: Str = ".") -> Outline fails StyleError {
+  claim fails == levels.is_empty()
+  claim if succeeds { result.levels == levels and result.separator == separator }
+
   if levels.is_empty() { fail :no_levels }
   Outline { levels, separator }
 }
@@ -188,6 +191,7 @@ fn count_item(edit numbers: List<Int>, depth: Size) {
 
 fn Outline.style_at(self, depth: Int) -> read Style {
   require depth >= 0
+  claim result == @level(depth)
 
   @levels[min(depth, @levels.size - 1)]
 }
