@@ -12,6 +12,7 @@ pub fn Style.write(self, number: Int) -> Text {
 // Returns whether the style writes this number in its own symbols, and doesn't need its fallback.
 pub fn Style.can_express(self, number: Int) -> Bool {
   claim result == @own.expresses(number)
+  claim never allocates
 
   @own.write(number) is not none
 }
