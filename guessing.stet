@@ -215,7 +215,7 @@ fn Style.number_after(self, last: Int, label: Str, numbering: Numbering) -> Int?
   match numbering {
     :consecutive => {
       next = try last.checked_add(1)
-      if @write(next) == label { next } else { none }
+      if @is_written_as(next, label) { next } else { none }
     }
     // The lowest reading leaves the most room for the labels that follow.
     :with_gaps => try @readings(label).first_where(number => number > last)

@@ -61,6 +61,63 @@ fn Notation.peels_from_end(self) -> Bool {
   @kind is :positional | :alphabetic
 }
 
+// How many times a number's outer symbol is peeled off in a row, and the number that's then left.
+data Run { repeats: u64, rest: u64 }
+
+// Peels all of a mark's or a numeral's repeats at once. Digits and letters are too few to need
+// that.
+fn Notation.peel_run(self, number: u64) -> Run? {
+  require number > 0
+  claim if result is some(run) { run.rest < number }
+  claim every room: Int {
+    @fits(number, room)
+      == (result is some(run) and run.repeats <= room and @fits(run.rest, room - run.repeats))
+  }
+
+  peeled = try @peel(number)
+  match @kind {
+    :positional | :alphabetic => Run { repeats: 1, rest: peeled.rest }
+    :symbolic => {
+      prove every room: Int { @fits(number, room) == ((number - 1) / @symbols.size < room) } by {
+        marks_repeat(self, number, room)
+      }
+
+      Run { repeats: (number - 1) / u64(@symbols.size) + 1, rest: 0 }
+    }
+    :additive => {
+      weight = @weights[peeled.index]
+      prove every room: Int {
+        @fits(number, room)
+          == (number / weight <= room and @fits(number % weight, room - number / weight))
+      } by {
+        numeral_repeats(self, number, peeled.index, room)
+      }
+
+      Run { repeats: number / weight, rest: number % weight }
+    }
+  }
+}
+
+// Returns whether `spell` would succeed. It only counts, so it's quick however long the spelling
+// is.
+pub fn Notation.has_spelling(self, number: u64, max_symbols: Int) -> Bool {
+  claim result == @can_spell(number, max_symbols)
+
+  if number == 0 { return @zero is not none }
+
+  var left = number, room = max_symbols
+  while left > 0 {
+    invariant @fits(left, room) == @fits(number, max_symbols)
+
+    run = @peel_run(left) else return false
+    if i128(run.repeats) > room { return false }
+    left = run.rest
+    room -= Int(run.repeats)
+  }
+
+  true
+}
+
 // Returns none if the symbols can't make the number, or if it takes more than max_symbols of them.
 pub fn Notation.spell(self, number: u64, max_symbols: Int) -> Text? {
   claim (result is not none) == @can_spell(number, max_symbols)

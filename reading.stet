@@ -91,7 +91,7 @@ pub fn Style.readings(self, label: Str) -> List<Int> fails ReadError {
     }
 
     // This is what makes reading strict. It refuses "-0", and "4" where the style would write "IV".
-    if @write(number) == label { numbers.push(number) }
+    if @is_written_as(number, label) { numbers.push(number) }
   }
 
   numbers

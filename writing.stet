@@ -14,20 +14,54 @@ pub fn Style.can_express(self, number: Int) -> Bool {
   claim result == @own.expresses(number)
   claim never allocates
 
-  @own.write(number) is not none
+  @own.can_express(number)
+}
+
+// Returns whether this is the number's label. Its real one may be far too long to build, so the
+// symbols are counted first.
+fn Style.is_written_as(self, number: Int, label: Str) -> Bool {
+  claim result == (@label_of(number) == label)
+
+  if @tier_for(number) is some(tier) {
+    proof notation.spelling_fits_its_size(
+      tier.notation,
+      magnitude(number),
+      tier.max_symbols,
+      label.size,
+    )
+    if not tier.notation.has_spelling(magnitude(number), label.size) { return false }
+  }
+
+  @write(number) == label
 }
 
 fn Style.write_bare(self, number: Int) -> Text {
   claim result == @bare_label_of(number)
 
-  if @own.write(number) is some(label) { return label }
+  @tier_for(number)?.write(number) else "{number}"
+}
+
+// Returns the first tier that can express the number, or none if it's left to decimal.
+fn Style.tier_for(self, number: Int) -> read Tier? {
+  claim match result {
+    some(tier) => tier.writes(number, @bare_label_of(number))
+    none => @bare_label_of(number) == signed_decimal(number)
+  }
+
+  if @own.can_express(number) { return @own }
   for done, tier in @fallbacks {
     invariant first_label(@fallbacks, number) == first_label(@fallbacks[done..], number)
 
-    if tier.write(number) is some(label) { return label }
+    if tier.can_express(number) { return tier }
   }
 
-  "{number}"
+  none
+}
+
+fn Tier.can_express(self, number: Int) -> Bool {
+  claim result == @expresses(number)
+
+  @range.has(number) and @notation.has_spelling(magnitude(number), @max_symbols)
 }
 
 fn Tier.write(self, number: Int) -> Text? {

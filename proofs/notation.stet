@@ -1,6 +1,41 @@
-// Why the search misses nothing, and only gives up if a spelling is shared.
+// Why symbols can be counted in runs, and why the search misses nothing and only gives up if a
+// spelling is shared.
 
 part of notation
+
+proof fn marks_repeat(notation: Notation, number: u64, room: Int) {
+  require notation.kind is :symbolic, number > 0
+  decreases number
+  claim notation.fits(number, room) == ((number - 1) / notation.symbols.size < room)
+
+  if notation.peel(number) is some(peeled) and peeled.rest > 0 {
+    marks_repeat(notation, peeled.rest, room - 1)
+  }
+}
+
+proof fn numeral_repeats(notation: Notation, number: u64, index: Size, room: Int) {
+  require notation.kind is :additive, number > 0
+  require notation.peel(number) is some(peeled) and peeled.index == index
+  decreases number
+
+  spec weight = notation.weights[index]
+  claim notation.fits(number, room)
+    == (number / weight <= room and notation.fits(number % weight, room - number / weight))
+
+  if number - weight >= weight { numeral_repeats(notation, number - weight, index, room - 1) }
+}
+
+// A spelling has no more symbols than bytes.
+pub proof fn spelling_fits_its_size(notation: Notation, number: u64, room: Int, size: Int) {
+  decreases number
+  claim if notation.can_spell(number, room) and notation.spelling_of(number).size <= size {
+    notation.can_spell(number, size)
+  }
+
+  if number > 0 and notation.peel(number) is some(peeled) {
+    spelling_fits_its_size(notation, peeled.rest, room - 1, size - 1)
+  }
+}
 
 // Whether `partials` has everything that follows from this one by one of the first `tried` symbols.
 spec fn Notation.is_followed(
