@@ -104,6 +104,11 @@ test "guessing fails if a style's search gives up, since that style might have f
   expect guess(["a", "aaa"], [runs], :with_gaps) fails :too_many_splits
 }
 
+test "two short labels with many readings can't make guessing hang" {
+  runs = Style("runs", :alphabetic(["a", "aa"]))
+  expect guess(["a".repeat(20), "a".repeat(21)], [runs], :with_gaps).size == 10_946
+}
+
 type Start = Int where 1 <= it <= 3999
 
 test "a list is recognized in the style that wrote it, and each guess reproduces it" (
