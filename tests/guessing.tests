@@ -109,6 +109,23 @@ test "two short labels with many readings can't make guessing hang" {
   expect guess(["a".repeat(20), "a".repeat(21)], [runs], :with_gaps).size == 10_946
 }
 
+// Each label has thousands of readings. There's time to search for them once, but not once for each
+// reading of another label.
+test "guessing takes about as long as reading each label once" {
+  runs = Style("runs", :alphabetic(["a", "aa"]))
+  style = each(runs, Style("odd", :additive([(9_999_999, "*")]), fallback: runs))
+  labels = List.filled_by(each(2, 3), i => "a".repeat(18 + i))
+  numbering = each(Numbering.all)
+
+  // Each reading has a higher one in the next label, but it needn't be the very next number.
+  starts = runs.readings(labels[0]).filter(start => {
+    numbering is :with_gaps or List.filled_by(labels.size, i => runs.write(start + i)) == labels
+  })
+
+  guessed = guess(labels, [style], numbering).map(found => found.numbers[0]).sorted()
+  expect guessed == if style.name == "runs" { starts } else { List<Int>() }
+}
+
 type Start = Int where 1 <= it <= 3999
 
 test "a list is recognized in the style that wrote it, and each guess reproduces it" (
