@@ -126,12 +126,7 @@ fn farthest_from_zero(numbers: [Int]) -> u64 {
 // There's more than one fit only if the first label is ambiguous.
 fn Style.fits(self, labels: [Str], numbering: Numbering) -> List<Guess> fails ReadError {
   require labels.size > 0
-  claim if succeeds {
-    every found in result {
-      found.reproduces(labels, numbering) and found.style == self and not found.is_all_fallback()
-    }
-  }
-
+  claim if succeeds { @fits_only(result, labels, numbering) }
   claim if succeeds {
     every possible: Guess {
       if possible.style == self and possible.reproduces(labels, numbering) {
@@ -142,84 +137,182 @@ fn Style.fits(self, labels: [Str], numbering: Numbering) -> List<Guess> fails Re
 
   claim if fails { fails :too_many_splits and @has_shared_spelling() }
 
+  match numbering {
+    :consecutive => @consecutive_fits(labels)
+    :with_gaps => @fits_with_gaps(labels)
+  }
+}
+
+// Without this, a list that starts at 4000 would count as Roman because of the fallback.
+fn Style.can_express_any(self, numbers: [Int]) -> Bool {
+  claim result == any number in numbers { @own.expresses(number) }
+
+  numbers.any(number => @can_express(number))
+}
+
+fn Style.consecutive_fits(self, labels: [Str]) -> List<Guess> fails ReadError {
+  require labels.size > 0
+  claim if succeeds { @fits_only(result, labels, :consecutive) }
+  claim if succeeds {
+    every possible: Guess {
+      if possible.style == self and possible.reproduces(labels, :consecutive) {
+        result.has(possible) or possible.is_all_fallback()
+      }
+    }
+  }
+
+  claim if fails { fails :too_many_splits and @has_shared_spelling() }
+
   var guesses = List<Guess>()
   starts = @readings(labels[0])
   for done, start in starts {
+    invariant @fits_only(guesses, labels, :consecutive)
     invariant every possible: Guess {
       every i in 0..done {
         if possible.style == self
-            and possible.reproduces(labels, numbering)
+            and possible.reproduces(labels, :consecutive)
             and possible.numbers[0] == starts[i] {
-          possible.is_covered(guesses, labels, numbering)
+          guesses.has(possible) or possible.is_all_fallback()
         }
       }
     }
 
-    numbers = @count_from(start, labels[1..], numbering) else continue
-    prove Guess { style: self, numbers }.reproduces(labels, numbering)
-
-    // Without this, a list that starts at 4000 would count as Roman because of the fallback.
-    if numbers.any(number => @can_express(number)) { guesses.push(Guess { style: self, numbers }) }
+    numbers = @count_from(start, labels[1..]) else continue
+    prove Guess { style: self, numbers }.reproduces(labels, :consecutive)
+    if @can_express_any(numbers) { guesses.push(Guess { style: self, numbers }) }
   }
 
   guesses
 }
 
 // Returns start and then the numbers of the labels that follow it, or none if one doesn't fit.
-fn Style.count_from(self, start: Int, following: [Str], numbering: Numbering) -> List<Int>?
-    fails ReadError {
-  claim if succeeds and result is some(numbers) { @counts_as(numbers, start, following, numbering) }
-  claim if succeeds {
-    every others: List<Int> {
-      if @counts_as(others, start, following, numbering) {
-        result is some(numbers) and is_no_higher(numbers, others)
-      }
-    }
+fn Style.count_from(self, start: Int, following: [Str]) -> List<Int>? {
+  claim every numbers: List<Int> {
+    if @counts_as(numbers, start, following) { result == numbers }
   }
 
-  claim if fails { fails :too_many_splits and @has_shared_spelling() }
+  claim if result is some(numbers) { @counts_as(numbers, start, following) }
 
   var numbers: List<Int> = [start], last = start
   for done, label in following {
     invariant numbers.size == done + 1 and numbers[0] == start and numbers[done] == last
-
     invariant every others: List<Int> {
-      if @counts_as(others, start, following, numbering) {
-        (every i in 0..done + 1 { numbers[i] <= others[i] })
-          and (numbering is :with_gaps or last == others[done])
+      if @counts_as(others, start, following) {
+        every i in 0..done + 1 { numbers[i] == others[i] }
       }
     }
 
-    last = try @number_after(last, label, numbering)
+    last = try last.checked_add(1)
+    if not @is_written_as(last, label) { return none }
     numbers.push(last)
   }
 
   numbers
 }
 
-fn Style.number_after(self, last: Int, label: Str, numbering: Numbering) -> Int? fails ReadError {
-  claim if succeeds and result is some(next) {
-    @label_of(next) == label and numbering.allows(last, next)
-  }
-
+fn Style.fits_with_gaps(self, labels: [Str]) -> List<Guess> fails ReadError {
+  require labels.size > 0
+  claim if succeeds { @fits_only(result, labels, :with_gaps) }
   claim if succeeds {
-    every other: Int {
-      if @label_of(other) == label and numbering.allows(last, other) {
-        result is some(next) and next <= other
+    every possible: Guess {
+      if possible.style == self and possible.reproduces(labels, :with_gaps) {
+        possible.is_covered(result, labels, :with_gaps)
       }
     }
   }
 
   claim if fails { fails :too_many_splits and @has_shared_spelling() }
 
-  match numbering {
-    :consecutive => {
-      next = try last.checked_add(1)
-      if @is_written_as(next, label) { next } else { none }
+  choices = @choices(labels) else return []
+
+  var guesses = List<Guess>()
+  for done, start in choices[0] {
+    invariant @fits_only(guesses, labels, :with_gaps)
+    invariant every possible: Guess {
+      every i in 0..done {
+        if possible.style == self
+            and possible.reproduces(labels, :with_gaps)
+            and possible.numbers[0] == choices[0][i] {
+          possible.is_covered(guesses, labels, :with_gaps)
+        }
+      }
     }
-    // The lowest reading leaves the most room for the labels that follow.
-    :with_gaps => try @readings(label).first_where(number => number > last)
+
+    numbers = lowest_rise(start, choices[1..]) else continue
+    prove Guess { style: self, numbers }.reproduces(labels, :with_gaps)
+    if @can_express_any(numbers) { guesses.push(Guess { style: self, numbers }) }
   }
+
+  guesses
+}
+
+// Returns each label's readings, so that it's only searched once however many numberings are tried.
+// Returns none as soon as the list can't be rising.
+fn Style.choices(self, labels: [Str]) -> List<List<Int>>? fails ReadError {
+  claim if succeeds and result is some(choices) {
+    choices.size == labels.size and every i, label in labels { @are_readings(choices[i], label) }
+  }
+
+  claim if succeeds and result is none {
+    every possible: Guess {
+      not (possible.style == self and possible.reproduces(labels, :with_gaps))
+    }
+  }
+
+  claim if fails { fails :too_many_splits and @has_shared_spelling() }
+
+  var choices = List<List<Int>>(), lowest = 0
+  for done, label in labels {
+    invariant choices.size == done and every i in 0..done { @are_readings(choices[i], labels[i]) }
+    invariant every possible: Guess {
+      if done > 0 and possible.style == self and possible.reproduces(labels, :with_gaps) {
+        lowest <= possible.numbers[done - 1]
+      }
+    }
+
+    readings = @readings(label)
+    lowest = if done == 0 { try readings.first() } else { try lowest_above(lowest, readings) }
+    choices.push(readings)
+  }
+
+  choices
+}
+
+// Returns start, and then the lowest of each item's choices that's above the item before it. That
+// leaves the most room for the items that follow.
+fn lowest_rise(start: Int, following: [List<Int>]) -> List<Int>? {
+  proved require every choices in following { is_rising(choices) }
+  claim if result is some(numbers) { rises_through(numbers, start, following) }
+  claim every others: List<Int> {
+    if rises_through(others, start, following) {
+      result is some(numbers) and is_no_higher(numbers, others)
+    }
+  }
+
+  var numbers: List<Int> = [start], last = start
+  for done, choices in following {
+    invariant numbers.size == done + 1 and numbers[0] == start and numbers[done] == last
+    invariant every others: List<Int> {
+      if rises_through(others, start, following) {
+        every i in 0..done + 1 { numbers[i] <= others[i] }
+      }
+    }
+
+    last = try lowest_above(last, choices)
+    numbers.push(last)
+  }
+
+  numbers
+}
+
+fn lowest_above(last: Int, choices: [Int]) -> Int? {
+  proved require is_rising(choices)
+  claim if result is some(next) { next > last and choices.has(next) }
+  claim every choice in choices {
+    if choice > last { result is some(next) and next <= choice }
+  }
+
+  choices.get(choices.partition_point(choice => choice <= last))
 }
 
 // The claims are written in terms of these definitions, which are never compiled.
@@ -273,15 +366,26 @@ pub spec fn is_no_farther(numbers: [Int], others: [Int]) -> Bool {
   }
 }
 
-spec fn Style.counts_as(
-  self,
-  numbers: [Int],
-  start: Int,
-  following: [Str],
-  numbering: Numbering,
-) -> Bool {
+// Whether each guess is in this style, and isn't there for its fallback's labels alone.
+spec fn Style.fits_only(self, guesses: [Guess], labels: [Str], numbering: Numbering) -> Bool {
+  every found in guesses {
+    found.reproduces(labels, numbering) and found.style == self and not found.is_all_fallback()
+  }
+}
+
+spec fn Style.counts_as(self, numbers: [Int], start: Int, following: [Str]) -> Bool {
   numbers.size == following.size + 1 and numbers[0] == start and every i, label in following {
-    @label_of(numbers[i + 1]) == label and numbering.allows(numbers[i], numbers[i + 1])
+    @label_of(numbers[i + 1]) == label and numbers[i + 1] == numbers[i] + 1
+  }
+}
+
+spec fn Style.are_readings(self, numbers: [Int], label: Str) -> Bool {
+  is_rising(numbers) and every number: Int { numbers.has(number) == (@label_of(number) == label) }
+}
+
+spec fn rises_through(numbers: [Int], start: Int, following: [List<Int>]) -> Bool {
+  numbers.size == following.size + 1 and numbers[0] == start and every i, choices in following {
+    choices.has(numbers[i + 1]) and numbers[i + 1] > numbers[i]
   }
 }
 
