@@ -74,11 +74,13 @@ test "with gaps, a label gets the lowest number that's above the last one" {
   expect summary(guess(["c", "ch", "ch"], [czech], :with_gaps)) == "czech [1, 3, 6]"
 }
 
-test "a style isn't suggested if its fallback would write the list's lowest numbers" {
+test "with gaps, a label is read higher if the fallback would otherwise write the whole list" {
   hex = Style("hex", :positional(counters.each_char("0123456789abcdef")), Range { from: 16 })
   expect hex.readings("10") == [10, 16]
-  expect summary(guess(["1", "10"], [hex], :with_gaps)) == ""
+  expect summary(guess([hex.write(1), hex.write(16)], [hex], :with_gaps)) == "hex [1, 16]"
+  expect summary(guess(["1", "10", "11"], [hex], :with_gaps)) == "hex [1, 10, 17]"
   expect summary(guess(["1", "10", "1a"], [hex], :with_gaps)) == "hex [1, 10, 26]"
+  expect summary(guess(["1", "9"], [hex], :with_gaps)) == ""
 }
 
 test "guesses are ranked by their largest number, and not their first" {
