@@ -45,6 +45,24 @@ pub proof fn consecutive_list_is_recognized(labels: [Str], styles: [Style], writ
   claim if guess(labels, styles, :consecutive) returns guesses { guesses.has(written) }
 }
 
+// With gaps or without, a style is suggested for any list that it wrote and didn't leave wholly to a
+// fallback.
+pub proof fn style_that_fits_is_suggested(
+  labels: [Str],
+  styles: [Style],
+  numbering: Numbering,
+  written: Guess,
+) {
+  require written.style.is_offered(styles), written.reproduces(labels, numbering)
+  require not written.is_all_fallback()
+
+  claim if guess(labels, styles, numbering) returns guesses {
+    any found in guesses {
+      found.style == written.style and found.numbers.first() == written.numbers.first()
+    }
+  }
+}
+
 // With gaps, an ambiguous label may be taken for a lower number, but the style is still suggested.
 pub proof fn list_with_gaps_is_recognized(labels: [Str], styles: [Style], written: Guess) {
   require written.style.is_offered(styles), written.reproduces(labels, :with_gaps)

@@ -1,6 +1,6 @@
 // Compares `guess` with a plain model, which tries every way of numbering a list.
 
-import counters { Numbering, guess }
+import counters { Numbering, Range, guess }
 import ./plain {
   Bound, Draft, Model, Small, declare_chain, labels_of, model_of, plain_expresses, plain_write,
 }
@@ -59,13 +59,12 @@ fn plain_guess(labels: [Text], offers: [Offered], numbering: Numbering) -> List<
         written.readings(label.strip_prefix(prefix)?.strip_suffix(suffix) else "not a counter")
       })
 
-      var lowest = numberings(choices, numbering)
+      var lowest = numberings(choices, numbering).filter(numbers => {
+        numbers.any(number => plain_expresses(offer.chain[0], number))
+      })
+
       lowest.dedup_by(numbers => numbers[0])
-      for numbers in lowest {
-        if numbers.any(number => plain_expresses(offer.chain[0], number)) {
-          fits.push(Fit { name: offer.name, prefix, suffix, numbers })
-        }
-      }
+      for numbers in lowest { fits.push(Fit { name: offer.name, prefix, suffix, numbers }) }
     }
   }
 
@@ -126,6 +125,29 @@ test "guess finds and ranks what the model does" (
       })
 
       for numbering in Numbering.all { check_guess(labels, offers, numbering) }
+    }
+  }
+}
+
+// These two styles share most of their labels, and give them different numbers.
+test "so it does for every short list whose labels could be a style's or its fallback's" {
+  (from, to) = each((4, 7), (5, 12), (7, 30))
+  fallback = Model {
+    kind: :alphabetic,
+    symbols: ["a", "b", "ab"],
+    weights: [],
+    range: Range { from: 1, to: 20 },
+    sign: "-",
+    max_symbols: 9,
+  }
+
+  own = Model { ..fallback, symbols: ["b", "a"], range: Range { from, to } }
+  offers = [Offered { name: "s", chain: [own, fallback], prefix: "", suffix: "" }]
+  texts =
+    labels_of(offers[0].chain).near.keys().filter(text => text.size <= 3 and text.to_int() is none)
+  for first in ["0", "a"] {
+    for second in texts {
+      for third in texts { check_guess([first, second, third], offers, :with_gaps) }
     }
   }
 }
