@@ -18,8 +18,8 @@
 - Positional and alphabetic styles need two symbols or more.
 - Labels are compared byte for byte. Case, spaces and Unicode normalization all count.
 - A fallback's labels have its own sign, and the wrapping of the style that was asked.
-- With gaps, a label that could be several numbers gets the lowest that's above the item before it.
-- A style isn't suggested if its fallback would write every label, going by those lowest numbers. So hexadecimal from 16 up isn't suggested for "1", "10", and an empty list gets no guesses.
+- A style isn't suggested if its fallback would have to write every label, and an empty list gets no guesses.
+- With gaps, a label that could be several numbers gets the lowest that's above the item before it. If the fallback would write all of those, the last label that can be the style's own is read that way. So hexadecimal from 16 up fits "1", "10", "11" as 1, 10 and 17.
 - Guesses that tie keep the order of the styles. If one style's search gives up, the whole guess fails.
 - A list that counts down, or repeats a number, gets no guesses.
 - In `label_items`, a level that's skipped counts as having had its first item.

@@ -91,8 +91,8 @@ These hold for every style, number and label. Only symbols that can run together
 
 **Guessing**
 - Each guess is one of the styles that you offered, with any punctuation outside its own wrapping. It reproduces every label, with numbers that are consecutive or rising, as you asked, and the style itself expresses at least one of them.
-- A consecutive list that an offered style wrote is found with its own numbers, unless the fallback wrote all of it.
-- A list with gaps is found with the same first number, and later ones that are no higher. It can only be left out if the fallback would write all of such numbers.
+- Any list that an offered style wrote is found, with the same first number, unless the fallback wrote all of it.
+- A consecutive one is found with all of its own numbers. With gaps, the later numbers are no higher than they were, if the style itself wrote the first.
 - The guesses are in order of how far their numbers get from zero.
 
 No index or sum in the package is out of range, apart from a count of a document's items that passes the largest Int. That one is checked at run time. Reading gets its strictness by writing each candidate number again, so that's checked on every call as well.

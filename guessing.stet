@@ -224,6 +224,7 @@ fn Style.fits_with_gaps(self, labels: [Str]) -> List<Guess> fails ReadError {
   claim if fails { fails :too_many_splits and @has_shared_spelling() }
 
   choices = @choices(labels) else return []
+  own_choices = @own_choices(choices)
 
   var guesses = List<Guess>()
   for done, start in choices[0] {
@@ -238,9 +239,14 @@ fn Style.fits_with_gaps(self, labels: [Str]) -> List<Guess> fails ReadError {
       }
     }
 
-    numbers = lowest_rise(start, choices[1..]) else continue
+    var numbers = lowest_rise(start, choices) else continue
     prove Guess { style: self, numbers }.reproduces(labels, :with_gaps)
-    if @can_express_any(numbers) { guesses.push(Guess { style: self, numbers }) }
+    if not @can_express_any(numbers) {
+      numbers = raise_last(numbers, choices, own_choices) else continue
+    }
+
+    prove Guess { style: self, numbers }.reproduces(labels, :with_gaps)
+    guesses.push(Guess { style: self, numbers })
   }
 
   guesses
@@ -278,28 +284,107 @@ fn Style.choices(self, labels: [Str]) -> List<List<Int>>? fails ReadError {
   choices
 }
 
-// Returns start, and then the lowest of each item's choices that's above the item before it. That
-// leaves the most room for the items that follow.
-fn lowest_rise(start: Int, following: [List<Int>]) -> List<Int>? {
-  proved require every choices in following { is_rising(choices) }
-  claim if result is some(numbers) { rises_through(numbers, start, following) }
-  claim every others: List<Int> {
-    if rises_through(others, start, following) {
-      result is some(numbers) and is_no_higher(numbers, others)
+// Returns the choices that the style expresses itself. It leaves out those that are too high for
+// the later items, as trying each of them could take a pass over the whole list.
+fn Style.own_choices(self, choices: [List<Int>]) -> List<List<Int>> {
+  proved require every each in choices { is_rising(each) }
+  claim result.size == choices.size
+  claim every i, own in result {
+    is_rising(own) and every number in own { choices[i].has(number) and @own.expresses(number) }
+  }
+
+  claim every numbers: List<Int> {
+    if rises_through(numbers, choices) {
+      every i, number in numbers {
+        if @own.expresses(number) { result[i].has(number) }
+      }
     }
   }
 
-  var numbers: List<Int> = [start], last = start
-  for done, choices in following {
-    invariant numbers.size == done + 1 and numbers[0] == start and numbers[done] == last
-    invariant every others: List<Int> {
-      if rises_through(others, start, following) {
-        every i in 0..done + 1 { numbers[i] <= others[i] }
+  var own = List.filled(choices.size, List<Int>()), too_high = i128(Int.max_value()) + 1
+  for at, readings in reverse choices {
+    invariant own.size == choices.size and every i, each in own {
+      is_rising(each) and every number in each { choices[i].has(number) and @own.expresses(number) }
+    }
+
+    invariant every numbers: List<Int> {
+      if rises_through(numbers, choices) {
+        (at == 0 or numbers[at - 1] < too_high) and every i in at..choices.size {
+          if @own.expresses(numbers[i]) { own[i].has(numbers[i]) }
+        }
       }
     }
 
-    last = try lowest_above(last, choices)
-    numbers.push(last)
+    usable = readings.filter(number => number < too_high)
+    own[at] = usable.filter(number => @can_express(number))
+    too_high = usable.last() else break
+  }
+
+  own
+}
+
+// Changes as late an item as possible to one of its wanted numbers, and raises later items to
+// match.
+fn raise_last(lowest: [Int], choices: [List<Int>], wanted: [List<Int>]) -> List<Int>? {
+  proved require rises_through(lowest, choices), wanted.size == choices.size
+  proved require every i, each in choices {
+    is_rising(each) and is_rising(wanted[i]) and every number in wanted[i] { each.has(number) }
+  }
+
+  claim if result is some(numbers) {
+    rises_through(numbers, choices)
+      and numbers.first() == lowest.first()
+      and any i, number in numbers { wanted[i].has(number) }
+  }
+
+  claim every others: List<Int> {
+    if result is none and rises_through(others, choices) and is_no_higher(lowest, others) {
+      every i in 1..others.size { not wanted[i].has(others[i]) }
+    }
+  }
+
+  for at in reverse 1..lowest.size {
+    invariant every others: List<Int> {
+      if rises_through(others, choices) and is_no_higher(lowest, others) {
+        every i in at..others.size { not wanted[i].has(others[i]) }
+      }
+    }
+
+    // Any numbering's tail is a numbering of the later items, which is what lowest_rise looks for.
+    prove every others: List<Int> {
+      if rises_through(others, choices) { rises_through(others[at..], choices[at..]) }
+    }
+
+    raised = lowest_above(lowest[at - 1], wanted[at]) else continue
+    rest = lowest_rise(raised, choices[at..]) else continue
+    return lowest[..at] + rest
+  }
+
+  none
+}
+
+// Returns start, and then the lowest of each later item's choices that's above the item before it.
+// That leaves the most room for the items that follow.
+fn lowest_rise(start: Int, choices: [List<Int>]) -> List<Int>? {
+  proved require choices.size > 0, choices[0].has(start)
+  proved require every each in choices { is_rising(each) }
+  claim if result is some(numbers) { rises_through(numbers, choices) and numbers[0] == start }
+  claim every others: List<Int> {
+    if rises_through(others, choices) and others[0] >= start {
+      result is some(numbers) and every i, number in numbers { number <= others[i] }
+    }
+  }
+
+  var numbers: List<Int> = [start]
+  for at in 1..choices.size {
+    invariant numbers.size == at and numbers[0] == start and rises_through(numbers, choices[..at])
+    invariant every others: List<Int> {
+      if rises_through(others, choices) and others[0] >= start {
+        every i in 0..at { numbers[i] <= others[i] }
+      }
+    }
+
+    numbers.push(try lowest_above(numbers[at - 1], choices[at]))
   }
 
   numbers
@@ -342,15 +427,18 @@ pub spec fn Guess.is_all_fallback(self) -> Bool {
   every number in @numbers { not @style.own.expresses(number) }
 }
 
-// Whether the guesses have this one, or one that only differs by reading later labels as lower
-// numbers. That may be left out if the fallback would write all of those numbers.
+// Whether a guess has this one's style and first number, unless the fallback wrote all of this one.
+// Its later numbers are no higher, unless the fallback would write all of the lowest ones.
 pub spec fn Guess.is_covered(self, guesses: [Guess], labels: [Str], numbering: Numbering) -> Bool {
-  any lowest: Guess {
-    lowest.style == @style
-      and lowest.reproduces(labels, numbering)
-      and is_no_higher(lowest.numbers, @numbers)
-      and (guesses.has(lowest) or lowest.is_all_fallback())
-  }
+  (@is_all_fallback() or any found in guesses {
+    found.style == @style and found.numbers.first() == @numbers.first()
+  })
+    and any lowest: Guess {
+      lowest.style == @style
+        and lowest.reproduces(labels, numbering)
+        and is_no_higher(lowest.numbers, @numbers)
+        and (guesses.has(lowest) or lowest.is_all_fallback())
+    }
 }
 
 // Whether two lists start alike, and the first is never above the second.
@@ -383,10 +471,11 @@ spec fn Style.are_readings(self, numbers: [Int], label: Str) -> Bool {
   is_rising(numbers) and every number: Int { numbers.has(number) == (@label_of(number) == label) }
 }
 
-spec fn rises_through(numbers: [Int], start: Int, following: [List<Int>]) -> Bool {
-  numbers.size == following.size + 1 and numbers[0] == start and every i, choices in following {
-    choices.has(numbers[i + 1]) and numbers[i + 1] > numbers[i]
-  }
+// Whether the numbers rise, and each is one of its item's choices.
+spec fn rises_through(numbers: [Int], choices: [List<Int>]) -> Bool {
+  numbers.size == choices.size
+    and (every i, number in numbers { choices[i].has(number) })
+    and every i in 1..numbers.size { numbers[i - 1] < numbers[i] }
 }
 
 spec fn Numbering.allows(self, last: Int, next: Int) -> Bool {

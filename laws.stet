@@ -45,8 +45,8 @@ pub proof fn consecutive_list_is_recognized(labels: [Str], styles: [Style], writ
   claim if guess(labels, styles, :consecutive) returns guesses { guesses.has(written) }
 }
 
-// With gaps or without, a style is suggested for any list that it wrote and didn't leave wholly to a
-// fallback.
+// With gaps or without, a style is suggested for any list that it wrote and didn't leave wholly to
+// a fallback.
 pub proof fn style_that_fits_is_suggested(
   labels: [Str],
   styles: [Style],

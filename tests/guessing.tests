@@ -128,6 +128,18 @@ test "guessing takes about as long as reading each label once" {
   expect guessed == if style.name == "runs" { starts } else { List<Int>() }
 }
 
+test "a long list is guessed in one pass, even if no label can be read as the style's own" {
+  hex = Style("hex", :positional(counters.each_char("0123456789abcdef")), Range {
+    from: 0x100000,
+    to: 0x199999,
+  })
+
+  labels = List.filled_by(100_001, i => "{100_000 + i}")
+
+  // Every label but the last could be hexadecimal, but then the last wouldn't be the highest.
+  expect guess(labels, [hex], :with_gaps).is_empty()
+}
+
 type Start = Int where 1 <= it <= 3999
 
 test "a list is recognized in the style that wrote it, and each guess reproduces it" (
