@@ -8,6 +8,7 @@ import ./notation { Notation, Symbol, Weight }
 import ./proofs/characters
 
 part declaring
+part gaps
 part guessing
 part laws
 part outline
