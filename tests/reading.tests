@@ -111,13 +111,19 @@ test "a fallback is searched within its own max_splits" {
   expect hasty.read(label) fails :too_many_splits
 }
 
-test "a reversible style can need a higher max_splits if its fallback's symbols overlap" {
-  tally = Style("tally", :symbolic(["a"]), Range { from: 1, to: 40 }, runs_up_to(200_000))
-  expect tally.read(tally.write(40)) fails :too_many_splits
+test "a reversible style reads back, even if symbols overlap for numbers that it has no use for" {
+  label = "a".repeat(40)
+  for fallback in [runs_up_to(200_000), runs_up_to(200_000, 200_000)] {
+    tally = Style("tally", :symbolic(["a"]), Range { from: 1, to: 40 }, fallback)
+    expect tally.write(40) == label and tally.read(label) == 40
+  }
 
-  patient =
-    Style("tally", :symbolic(["a"]), Range { from: 1, to: 40 }, runs_up_to(200_000, 200_000))
-  expect patient.read(patient.write(40)) == 40
+  letters = Style("letters", :alphabetic(["a", "b"]), fallback: runs_up_to(Int.max_value()))
+  expect letters.read(label) == 2.pow(40) - 1
+
+  far = 2.pow(40)
+  lone = Style("lone", :alphabetic(["a", "aa"]), Range { from: far, to: far })
+  expect lone.read(lone.write(far)) == far
 }
 
 test "each refusal says what's wrong" {
