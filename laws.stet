@@ -19,6 +19,26 @@ pub proof fn reversible_style_reads_back(style: Style, number: Int) {
   claim if style.read(style.write(number)) fails problem { problem is :too_many_splits }
 }
 
+// Nor can the search give up if the range is narrow, however the symbols overlap.
+pub proof fn narrow_range_reads_back(style: Style, number: Int) {
+  require style.is_reversible(), style.own.range.has(number)
+  require style.own.range.to - style.own.range.from <= style.own.max_splits
+
+  claim style.read(style.write(number)) == number
+}
+
+// And a fallback's symbols don't matter to digits, letters or marks that write their whole range,
+// apart from zero.
+pub proof fn unused_fallback_does_no_harm(style: Style, number: Int) {
+  require style.is_reversible(), style.own.range.has(number)
+  require style.own.notation.kind is not :additive, not style.own.has_shared_spelling()
+  require every other in style.own.range.from..=style.own.range.to {
+    other == 0 or style.own.expresses(other)
+  }
+
+  claim style.read(style.write(number)) == number
+}
+
 // Whether it's reversible or not, a number in the range never comes back as a different one.
 pub proof fn range_is_never_misread(style: Style, number: Int) {
   require style.own.range.has(number)
