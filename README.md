@@ -81,6 +81,7 @@ These hold for every style, number and label. Only symbols that can run together
 - A label is only read as a number that's written exactly so, and it's only called `:not_a_label` if there's no such number. `readings` returns all of them.
 - A label that two numbers in the range share is never read as one of them.
 - A number in the range never reads back as a different one. In a reversible style it reads back as itself, unless the search gives up.
+- Giving up can't stop that if the range spans no more than `max_splits`. Nor can it if the style isn't additive, its own symbols can't run together, and it writes all of its range but zero without a fallback.
 - `is_reversible_over` says yes only if each number's label means that number. It says no only if one doesn't, or if symbols can run together.
 
 **Multilevel labels**

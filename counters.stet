@@ -38,3 +38,4 @@ pub fn Range.has(self, number: Int) -> Bool {
 
 // How one style in a chain of fallbacks writes numbers.
 type Tier { notation: Notation, range: Range, negative: Symbol, max_symbols: Int, max_splits: Size }
+  where range.from <= range.to

@@ -96,16 +96,13 @@ pub fn Style.new(
       and result.own.max_splits == max_splits
   }
 
-  own = Tier {
-    notation: system.notation(),
-    range: range else system.natural_range(),
-    negative: Symbol.of(negative) else fail :empty_negative_sign,
-    max_symbols,
-    max_splits,
-  }
-
-  if own.range.from > own.range.to { fail :empty_range }
+  declared = system.notation()
+  sign = Symbol.of(negative) else fail :empty_negative_sign
+  numbers = range else system.natural_range()
+  if numbers.from > numbers.to { fail :empty_range }
   if max_symbols < 1 { fail :no_room_for_symbols }
+
+  own = Tier { notation: declared, range: numbers, negative: sign, max_symbols, max_splits }
 
   var fallbacks = List<Tier>()
   if fallback is some(next) {

@@ -56,9 +56,20 @@ pub fn Style.read(self, label: Str) -> Int fails ReadError {
     }
   }
 
+  claim if fails :too_many_splits and @own.can_be_read_alone() {
+    every number: Int { not (@own.range.has(number) and @label_of(number) == label) }
+  }
+
   claim never fails :levels_run_together(_)
 
-  numbers = @readings(label)
+  numbers = @readings(label) catch problem {
+    // The search may have given up over numbers outside the range, and those don't matter if one
+    // inside it has this label.
+    inside = @readings_in_range(label) else fail problem
+    if inside.is_empty() { fail problem }
+    inside
+  }
+
   in_range = numbers.filter(number => @own.range.has(number))
   only(if in_range.is_empty() { numbers } else { in_range })
 }
@@ -79,22 +90,30 @@ pub fn Style.readings(self, label: Str) -> List<Int> fails ReadError {
   claim if succeeds { is_rising(result) }
   claim if fails { fails :too_many_splits and @has_shared_spelling() }
 
-  rest = label.bytes.strip_prefix(@prefix) else return []
-  bare = rest.strip_suffix(@suffix) else return []
-  candidates = @candidates(bare)
+  bare = @unwrap(label) else return []
+  @with_label(@candidates(bare), label)
+}
 
-  var numbers = List<Int>()
-  for done, number in candidates {
-    invariant every each in numbers { @label_of(each) == label }
-    invariant every i in 0..done {
-      if @label_of(candidates[i]) == label { numbers.has(candidates[i]) }
-    }
-
-    // This is what makes reading strict. It refuses "-0", and "4" where the style would write "IV".
-    if @is_written_as(number, label) { numbers.push(number) }
+// Returns the counter inside a label, or none if it doesn't have the style's wrapping.
+fn Style.unwrap(self, label: Str) -> [u8]? {
+  claim every number: Int {
+    if @label_of(number) == label { result is some(bare) and @bare_label_of(number) == bare }
   }
 
-  numbers
+  rest = try label.bytes.strip_prefix(@prefix)
+  rest.strip_suffix(@suffix)
+}
+
+// Returns the candidates that are written as exactly this label.
+fn Style.with_label(self, candidates: [Int], label: Str) -> List<Int> {
+  claim every number: Int {
+    result.has(number) == (candidates.has(number) and @label_of(number) == label)
+  }
+
+  claim if is_rising(candidates) { is_rising(result) }
+
+  // This is what makes reading strict. It refuses "-0", and "4" where the style would write "IV".
+  candidates.filter(number => @is_written_as(number, label))
 }
 
 // Returns whether each of these numbers reads back as itself. It tries them one by one.
@@ -141,9 +160,75 @@ fn Style.candidates(self, text: [u8]) -> List<Int> fails ReadError {
     if @bare_label_of(number) == text { numbers.has(number) }
   }
 
+  in_order(numbers)
+}
+
+fn in_order(take numbers: List<Int>) -> List<Int> {
+  claim is_rising(result)
+  claim every number: Int { result.has(number) == (old numbers).has(number) }
+
   numbers.sort()
   numbers.dedup()
   numbers
+}
+
+// Returns the numbers of the range that have this label, without searching a fallback. Returns none
+// if that can't be done within max_splits.
+fn Style.readings_in_range(self, label: Str) -> List<Int>? {
+  claim if result is some(numbers) { @are_readings_in_range(numbers, label) }
+  claim if @own.can_be_read_alone() { result is not none }
+
+  if @own_readings(label) is some(numbers) { return numbers }
+
+  range = @own.range
+  if i128(range.to) - range.from > @own.max_splits { return none }
+
+  var numbers = List<Int>()
+  for number in range.from..=range.to {
+    if @is_written_as(number, label) { numbers.push(number) }
+  }
+
+  numbers
+}
+
+// Searches the style's own symbols alone. Returns none if that gives up or could miss a number.
+fn Style.own_readings(self, label: Str) -> List<Int>? {
+  claim if result is some(numbers) { @are_readings_in_range(numbers, label) }
+  claim if @own.notation.kind is not :additive and @own.writes_its_range() {
+    result is not none or @own.has_shared_spelling()
+  }
+
+  if not @own.surely_writes_its_range() { return none }
+
+  bare = @unwrap(label) else return List<Int>()
+  var numbers = @own.candidates(bare) catch _ { return none }
+  numbers.push(0)
+  numbers.retain(number => @own.range.has(number))
+  prove every number: Int {
+    if @own.range.has(number) and @bare_label_of(number) == bare { numbers.has(number) }
+  }
+
+  @with_label(in_order(numbers), label)
+}
+
+// Whether no number of the range but zero goes to the fallback. A larger number never takes fewer
+// digits, letters or marks, so the ends settle that. They don't for numerals.
+fn Tier.surely_writes_its_range(self) -> Bool {
+  claim result == (@notation.kind is not :additive and @writes_its_range())
+
+  if @notation.kind is :additive { return false }
+  prove every number: Int {
+    if (0 < number <= @range.to and @notation.can_spell(magnitude(@range.to), @max_symbols))
+        or (@range.from <= number < 0
+          and @notation.can_spell(magnitude(@range.from), @max_symbols)) {
+      @notation.can_spell(magnitude(number), @max_symbols)
+    }
+  } by {
+    notation.smaller_number_fits(@notation, magnitude(number), magnitude(@range.to), @max_symbols)
+    notation.smaller_number_fits(@notation, magnitude(number), magnitude(@range.from), @max_symbols)
+  }
+
+  [@range.from, @range.to].all(end => end == 0 or @can_express(end))
 }
 
 fn Tier.candidates(self, text: [u8]) -> List<Int> fails ReadError {
@@ -214,6 +299,22 @@ pub spec fn Style.is_ambiguous(self, written: Int) -> Bool {
 // Whether the style or one of its fallbacks has symbols that can run together in two ways.
 pub spec fn Style.has_shared_spelling(self) -> Bool {
   @own.has_shared_spelling() or any tier in @fallbacks { tier.has_shared_spelling() }
+}
+
+spec fn Style.are_readings_in_range(self, numbers: [Int], label: Str) -> Bool {
+  is_rising(numbers) and every number: Int {
+    numbers.has(number) == (@own.range.has(number) and @label_of(number) == label)
+  }
+}
+
+// Whether the range's labels can be told apart without searching a fallback, or giving up.
+spec fn Tier.can_be_read_alone(self) -> Bool {
+  @range.to - @range.from <= @max_splits
+    or (@notation.kind is not :additive and @writes_its_range() and not @has_shared_spelling())
+}
+
+spec fn Tier.writes_its_range(self) -> Bool {
+  every number in @range.from..=@range.to { number == 0 or @expresses(number) }
 }
 
 spec fn Tier.has_shared_spelling(self) -> Bool {

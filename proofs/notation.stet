@@ -25,6 +25,20 @@ proof fn numeral_repeats(notation: Notation, number: u64, index: Size, room: Int
   if number - weight >= weight { numeral_repeats(notation, number - weight, index, room - 1) }
 }
 
+pub proof fn smaller_number_fits(notation: Notation, smaller: u64, larger: u64, room: Int) {
+  require notation.kind is not :additive
+  decreases larger
+  claim if 0 < smaller <= larger and notation.can_spell(larger, room) {
+    notation.can_spell(smaller, room)
+  }
+
+  if 0 < smaller <= larger
+      and notation.peel(smaller) is some(less)
+      and notation.peel(larger) is some(more) {
+    smaller_number_fits(notation, less.rest, more.rest, room - 1)
+  }
+}
+
 // A spelling has no more symbols than bytes.
 pub proof fn spelling_fits_its_size(notation: Notation, number: u64, room: Int, size: Int) {
   decreases number

@@ -51,3 +51,22 @@ test "a style that writes its whole range reads it back, whatever its fallback's
     }
   }
 }
+
+test "a high max_splits doesn't make reading try each number of a range that it could search" {
+  range = Range { from: 1, to: 2.pow(50) }
+  style = Style("s", :alphabetic(["a", "b"]), range, hasty_fallback(), max_splits: 2.pow(55))
+  expect style.read("baba") == 25
+}
+
+// This is the first of NOTES.md's open questions.
+test "an additive style with a wide range can still give up because of its fallback's symbols" {
+  label = "b".repeat(20) + "a".repeat(20)
+  expect numerals_up_to(100_000).read(label) == 20_020
+  expect numerals_up_to(100_001).write(20_020) == label
+  expect numerals_up_to(100_001).read(label) fails :too_many_splits
+}
+
+fn numerals_up_to(to: Int) -> Style {
+  fallback = Style("runs", :alphabetic(overlapping))
+  Style("s", :additive([(1000, "b"), (1, "a")]), Range { from: 0, to }, fallback, max_symbols: 2000)
+}
