@@ -56,7 +56,7 @@ These are ready to use: `decimal`, `lower_roman` and `upper_roman` (1 to 3999), 
 | `style.read(label)` | Returns the number that's written exactly so. It fails with `:not_a_label`, `:ambiguous(numbers)` or `:too_many_splits`. |
 | `style.readings(label)` | Returns every number that's written exactly so. |
 | `style.is_reversible_over(range)` | Tries whether each of those numbers reads back as itself. |
-| `style.wrapped("(", ")")` | Returns the style with that text around its labels. |
+| `style.wrapped("(", ")")` | Returns the style with that text around its labels, in place of any that it had. |
 
 A style is *reversible* if no two numbers of its range share a label. An alphabet with c, h and ch isn't, once it counts far enough to put c before h. If a fallback's label is also that of a number in the range, `read` returns the one in the range.
 

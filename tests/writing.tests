@@ -30,6 +30,10 @@ test "a fallback keeps its own sign, but not what it was wrapped in" {
   expect labels(style, -2, 1) == "(~10) (~1) (0) (*)"
 }
 
+test "wrapping a style again replaces its wrapping" {
+  expect counters.lower_alpha.wrapped("(", ")").wrapped("§", "").write(1) == "§a"
+}
+
 test "the largest and smallest numbers are written" {
   binary = Style("binary", :positional(["0", "1"]))
   expect binary.write(Int.max_value()) == "1".repeat(63)
