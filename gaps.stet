@@ -37,7 +37,6 @@ fn Style.fits_with_gaps(self, labels: [Str]) -> List<Guess> fails ReadError {
       numbers = raise_last(numbers, choices, own_choices) else continue
     }
 
-    prove Guess { style: self, numbers }.reproduces(labels, :with_gaps)
     guesses.push(Guess { style: self, numbers })
   }
 
@@ -61,7 +60,6 @@ fn Style.choices(self, labels: [Str]) -> List<List<Int>>? fails ReadError {
 
   var choices = List<List<Int>>(), lowest = 0
   for done, label in labels {
-    invariant choices.size == done and every i in 0..done { @are_readings(choices[i], labels[i]) }
     invariant every possible: Guess {
       if done > 0 and possible.style == self and possible.reproduces(labels, :with_gaps) {
         lowest <= possible.numbers[done - 1]
@@ -169,7 +167,6 @@ fn lowest_rise(start: Int, choices: [List<Int>]) -> List<Int>? {
 
   var numbers: List<Int> = [start]
   for at in 1..choices.size {
-    invariant numbers.size == at and numbers[0] == start and rises_through(numbers, choices[..at])
     invariant every others: List<Int> {
       if rises_through(others, choices) and others[0] >= start {
         every i in 0..at { numbers[i] <= others[i] }

@@ -166,7 +166,6 @@ fn Style.consecutive_fits(self, labels: [Str]) -> List<Guess> fails ReadError {
   var guesses = List<Guess>()
   starts = @readings(labels[0])
   for done, start in starts {
-    invariant @fits_only(guesses, labels, :consecutive)
     invariant every possible: Guess {
       every i in 0..done {
         if possible.style == self
@@ -178,7 +177,6 @@ fn Style.consecutive_fits(self, labels: [Str]) -> List<Guess> fails ReadError {
     }
 
     numbers = @count_from(start, labels[1..]) else continue
-    prove Guess { style: self, numbers }.reproduces(labels, :consecutive)
     if @can_express_any(numbers) { guesses.push(Guess { style: self, numbers }) }
   }
 

@@ -107,6 +107,7 @@ pub fn Notation.has_spelling(self, number: u64, max_symbols: Int) -> Bool {
 
   var left = number, room = max_symbols
   while left > 0 {
+    // What's left fits in the room that's left exactly if the whole number fits.
     invariant @fits(left, room) == @fits(number, max_symbols)
 
     run = @peel_run(left) else return false

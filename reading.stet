@@ -217,6 +217,8 @@ fn Tier.surely_writes_its_range(self) -> Bool {
   claim result == (@notation.kind is not :additive and @writes_its_range())
 
   if @notation.kind is :additive { return false }
+
+  // Each end vouches for the numbers on its side of zero.
   prove every number: Int {
     if (0 < number <= @range.to and @notation.can_spell(magnitude(@range.to), @max_symbols))
         or (@range.from <= number < 0
