@@ -47,7 +47,7 @@ These are ready to use: `decimal`, `lower_roman` and `upper_roman` (1 to 3999), 
 | `fallback` | decimal | The style that writes whatever this one can't. It may have a fallback too. |
 | `negative` | `"-"` | The sign before a negative number that's in the range. |
 | `max_symbols` | 1,000 | A number that takes more symbols than this goes to the fallback. |
-| `max_splits` | 100,000 | How long reading may search a label whose symbols overlap, as "a" and "aa" do. |
+| `max_splits` | 100,000 | How long reading may search a label whose symbols overlap, as "a" and "aa" do. If that gives up, `read` tries each number of a range that spans no more than this. |
 
 | Call | What it does |
 |-|-|
@@ -76,6 +76,7 @@ These hold for every style, number and label. Only symbols that can run together
 **Declaring and writing**
 - A declaration is accepted exactly when it's valid, and the style has the symbols, weights, range, sign and limits that were declared.
 - A number is written by the first style in the chain of fallbacks that can express it, or else in decimal, and its counter is never empty.
+- `can_express` allocates no memory, however long the label would be.
 
 **Reading**
 - A label is only read as a number that's written exactly so, and it's only called `:not_a_label` if there's no such number. `readings` returns all of them.
@@ -103,6 +104,7 @@ No index or sum in the package is out of range, apart from a count of a document
 - The ready-made styles: each of their symbols, and that they're reversible.
 - The defaults of the options, which `StyleError` an invalid declaration gets, and the wording of each failure.
 - The exact step at which reading gives up.
-- Which punctuation `guess` recognizes, the order of guesses that tie, and that it gives only one guess for each style, punctuation and first number. Generated lists are compared with a model that tries every numbering.
+- How long calls take: that a high `max_symbols` doesn't make one build a huge label that it neither takes nor returns, and that `guess` doesn't search a label again for each reading of another.
+- Which punctuation `guess` recognizes, the order of guesses that tie, which later numbers it picks for a list with gaps that starts in the fallback, and that it gives only one guess for each style, punctuation and first number. Generated lists are compared with a model that tries every numbering.
 - Which level's failure a multilevel label gets if several would fail, and the numbers that its `:ambiguous` lists.
 - That `label_items` counts correctly.
