@@ -1,21 +1,24 @@
 # Notes
 ## Open questions
-- **May reading give up on a reversible style?** Rule 2 says no, but it still can if the range spans more than `max_splits` and symbols overlap so much that the search passes that limit. They must be the style's own, or else a fallback's where the style is additive or leaves a number of its range other than zero to a fallback. It fails with `:too_many_splits`, never with a wrong number. The alternatives are to search without a limit, which can hang, or to refuse overlapping symbols, which would rule out Welsh and Czech letters.
-- **What is a "reversible" style?** SPEC.md doesn't say. Here it's one in which no two numbers of its range share a label. Other styles can still be declared and written, and reading a shared label fails with the numbers that share it.
-- **What if a fallback's label is also the label of a number in the range?** Binary from 0 to 255 writes both 8 and 1000 as "1000". SPEC.md promises that the range reads back, so `read` gives 8, and `readings` gives both.
-- **Should one style's search giving up fail a whole guess?** It does, since that style might have fit. The alternative is to return the other styles' guesses, which would silently leave it out.
-- **Should an outline read labels such as "1a"?** It refuses every label at a level where nothing marks the end, even if only one cut makes sense. SPEC.md only asks to build multilevel labels. The alternative is to try every cut, and refuse only when several work.
-- **How long may a label get?** SPEC.md says "any integer", but the largest one is exabytes of daggers. A number that needs more than `max_symbols` symbols counts as one that the style can't express.
+- **What should recovery do with a first label that two numbers of one style share?** It's asked to take the numbers nearest zero, but rule 4 says that I'm told. So it takes the nearest, and lists the others that fit in `other_starts`. The alternative is to fail with `:ambiguous`, which would break rule 8. No ready-made style has such a label.
 
 ## Rules that must always hold
 1. Every integer gets a label. A number that my style can't express is written by its fallback, and no other number is.
-2. Within a reversible style's range, every number reads back as itself.
+2. Within a reversible style's range, every number reads back as itself. The one exception is that a search may give up at its limit, with `:too_many_splits`. It never gives a wrong number.
 3. A label is only read as a number that the style writes in exactly that way, so "IIII" and "007" are refused.
 4. If two numbers in the range share a label, I'm told, and never handed just one of them.
 5. A style is suggested for my list only if it reproduces every label.
 6. A multilevel label is never cut in the wrong place: each level reads back as it would alone, or the label is refused.
+7. Labelling the recovered depths with the recovered layout gives back every one of my labels exactly.
+8. If any nesting fits, my document isn't refused, unless a search gives up.
+9. An item that isn't marked doubtful has the same depth in every nesting that fits.
 
 ## Other rules
+- A style is reversible if no two numbers of its range share a label. Other styles can still be declared and written, and reading a shared label fails with the numbers that share it.
+- If a fallback's label is also that of a number in the range, `read` gives the one in the range, and `readings` gives both. Binary from 0 to 255 writes both 8 and 1000 as "1000", and reads it as 8.
+- A number that needs more than `max_symbols` symbols counts as one that the style can't express.
+- If one style's search gives up, the whole guess fails, since that style might have fit.
+- An outline refuses every label at a level where nothing marks the end, such as "1a", even if only one cut makes sense.
 - An additive style takes the heaviest weight that fits and never backs up, so with weights 5 and 3, the number 6 goes to the fallback. Zero needs a symbol of weight 0.
 - Positional and alphabetic styles need two symbols or more.
 - Labels are compared byte for byte. Case, spaces and Unicode normalization all count.
@@ -27,3 +30,7 @@
 - A list that counts down, or repeats a number, gets no guesses.
 - In `label_items`, a level that's skipped counts as having had its first item.
 - An outline writes no numbers as "", which it doesn't read back.
+- A layout counts as an outline does, but its outermost level begins at its `start`, even if the document skips that level. It refuses a count past the largest Int.
+- A position in a refusal is an index into the list that was given, so it starts at 0.
+- Recovery only searches for the readings of the first label, as a consecutive guess does. So no later label can make it give up.
+- If nestings tie on their depths, their distance from zero and all of their styles, the outermost level takes the punctuation that guessing tries first, and then the lower start.

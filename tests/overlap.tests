@@ -58,7 +58,7 @@ test "a high max_splits doesn't make reading try each number of a range that it 
   expect style.read("baba") == 25
 }
 
-// This is the first of NOTES.md's open questions.
+// This is the exception in NOTES.md's rule on reading back.
 test "an additive style with a wide range can still give up because of its fallback's symbols" {
   label = "b".repeat(20) + "a".repeat(20)
   expect numerals_up_to(100_000).read(label) == 20_020
