@@ -65,6 +65,13 @@ A style is *reversible* if no two numbers of its range share a label. An alphabe
 
 Reading needs each counter to be followed by a character that can't be part of it. An outline that writes "1a" has none, so `read` fails with `:levels_run_together`.
 
+## Layouts
+`Layout(levels, start = 1)` suits a document whose levels each have their own form, as in 1. 1.1 (a) (i). It needs one level or more, and uses the last for any deeper one. The outermost counts from `start`.
+
+A `Level { style, shows }` shows its own `:counter`, which is the default, or its `:path`. A path is every counter from the outermost down, each in its own level's style without wrapping, joined by dots. Either way, only the item's own level's wrapping goes round the label.
+
+`layout.label_items(depths)` numbers a document as an outline does. It fails with `:count_too_large(index)` if an item would count past the largest Int.
+
 ## Guessing
 `guess(labels, styles = common_styles, numbering = :consecutive)` returns each style that fits, with the items' numbers. Pass `numbering: :with_gaps` if items may be missing. It recognizes the punctuation in `1.`, `1)`, `1:`, `(1)` and `[1]`.
 

@@ -11,6 +11,7 @@ part declaring
 part gaps
 part guessing
 part laws
+part layout
 part outline
 part presets
 part proofs/outline
