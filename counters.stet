@@ -4,6 +4,7 @@ pub module
 
 must only panic explicitly
 
+import ./diagrams { Pool, Slot, States, no_slots, no_states }
 import ./notation { Notation, Symbol, Weight }
 import ./proofs/characters
 
@@ -16,6 +17,8 @@ part outline
 part presets
 part proofs/outline
 part reading
+part recovering
+part search
 part writing
 
 // A way of numbering a list. Declare one with Style.new.

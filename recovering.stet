@@ -1,0 +1,128 @@
+// Works out how an existing document is nested, from its labels alone.
+
+part of counters
+
+pub data Recovery {
+  layout: Layout,
+  items: List<Item>,
+  // If the outermost level's style gives the first label to several numbers, these are the others
+  // that the whole document could start at.
+  other_starts: List<Int>,
+}
+
+pub data Item {
+  depth: Size,
+  // The item's number at each level, from the outermost down to its own.
+  numbers: List<Int>,
+  // Whether another nesting that fits the whole document gives the item a different depth.
+  is_doubtful: Bool,
+}
+
+pub type RecoveryError =
+  | empty
+  // The labels before this index have a nesting, but they have none with this one after them.
+  | no_nesting(Int)
+
+RecoveryError is Shown {
+  fn text(self) -> Text {
+    match self {
+      :empty => "there are no labels"
+      :no_nesting(index) => "the label at index {index} doesn't follow from those before it"
+    }
+  }
+}
+
+// Returns a layout that writes these labels, and where each item is in it. README.md says which
+// nestings fit, and which of them is taken. The only ReadError is :too_many_splits.
+pub fn recover(labels: [Str], styles: [Style] = common_styles) -> Recovery
+    fails RecoveryError | ReadError {
+  if labels.is_empty() { fail RecoveryError.empty }
+
+  var search = Search(styles)
+  fitting = search.fitting_states(labels)
+  (depths, chosen) = search.likeliest_depths(labels, fitting)
+  (layout, outermost) = search.likeliest_layout(chosen, depths.count(depth => depth == 0))
+
+  var items = List<Item>(), numbers = List<Int>()
+  for index, depth in depths {
+    layout.count_item(edit numbers, depth)
+    span = search.pool.span(fitting[index]) else panic("each label has a state")
+    items.push(Item { depth, numbers, is_doubtful: span.fewest != span.most })
+  }
+
+  other_starts = search.pool.first_slots(fitting[0])
+    .filter(slot => slot.form == outermost.form and slot.number != layout.start)
+    .map(slot => slot.number)
+  Recovery { layout, items, other_starts }
+}
+
+// Returns, for each label, the states after it of the nestings that fit the whole document.
+fn Search.fitting_states(edit self, labels: [Str]) -> List<States> fails RecoveryError | ReadError {
+  var fitting = List<States>()
+  for index, label in labels {
+    states = if fitting.last() is some(last) { @follow(last, label) } else { @begin(label) }
+    if states == no_states { fail RecoveryError.no_nesting(index) }
+    fitting.push(states)
+  }
+
+  // So far, those only fit the labels up to their own.
+  for index in reverse 1..labels.size {
+    fitting[index - 1] = @trace(fitting[index - 1], labels[index], fitting[index])
+  }
+
+  fitting
+}
+
+// Returns the depths that are preferred, and the last states of the nestings that have them.
+fn Search.likeliest_depths(edit self, labels: [Str], fitting: [States]) -> (List<Size>, States) {
+  require labels.size == fitting.size, labels.size > 0
+
+  var depths: List<Size> = [0], chosen = fitting[0], last: Size = 0
+  for index in 1..labels.size {
+    next = if chosen == fitting[index - 1] {
+      fitting[index]
+    } else {
+      @pool.shared(@follow(chosen, labels[index]), fitting[index])
+    }
+
+    (last, chosen) = @likeliest_depth(next, last)
+    depths.push(last)
+  }
+
+  (depths, chosen)
+}
+
+// Continuing a deeper level beats continuing a shallower one, and either beats opening one.
+fn Search.likeliest_depth(edit self, states: States, last: Size) -> (Size, States) {
+  for depth in reverse 0..last + 1 {
+    kept = @pool.with_open(states, depth + 1)
+    if kept != no_states { return (depth, kept) }
+  }
+
+  (last + 1, states)
+}
+
+// Returns the layout of one of a document's last states, and that state's outermost slot. `count`
+// is how many items are at that level.
+fn Search.likeliest_layout(self, states: States, count: Int) -> (Layout, Slot) {
+  options = @pool.first_slots(states).map(slot => {
+    (slot.number - (count - 1), slot.number, @lowest_state(slot, @pool.after(states, slot)))
+  })
+
+  (start, _, slots) = options.min_by(((start, last, slots)) => {
+    (farthest_from_zero([start, last]), slots.map(slot => @form(slot).rank))
+  }) else panic("a nesting fits")
+
+  (Layout { levels: slots.map(slot => @form(slot).level), start }, slots[0])
+}
+
+// Forms are in the order of their styles, so the lowest slot at each level has the earliest style.
+fn Search.lowest_state(self, outermost: Slot, inner: States) -> List<Slot> {
+  var slots: List<Slot> = [outermost], left = inner
+  while @pool.branch(left) is some(branch) {
+    slots.push(branch.slot)
+    left = branch.inner
+  }
+
+  slots
+}
