@@ -36,24 +36,39 @@ RecoveryError is Shown {
 // nestings fit, and which of them is taken. The only ReadError is :too_many_splits.
 pub fn recover(labels: [Str], styles: [Style] = common_styles) -> Recovery
     fails RecoveryError | ReadError {
+  // The layout gives back every label.
+  claim if succeeds {
+    result.layout.label_items(result.depths()) returns written and written == labels
+  }
+
   if labels.is_empty() { fail RecoveryError.empty }
 
   var search = Search(styles)
   fitting = search.fitting_states(labels)
   (depths, chosen) = search.likeliest_depths(labels, fitting)
-  (layout, outermost) = search.likeliest_layout(chosen, depths.count(depth => depth == 0))
+  (layout, form) = search.likeliest_layout(chosen, depths.count(depth => depth == 0))
 
   var items = List<Item>(), numbers = List<Int>()
   for index, depth in depths {
     layout.count_item(edit numbers, depth)
-    span = search.pool.span(fitting[index]) else panic("each label has a state")
-    items.push(Item { depth, numbers, is_doubtful: span.fewest != span.most })
+    is_doubtful = search.pool.span(fitting[index]) is some(span) and span.fewest != span.most
+    items.push(Item { depth, numbers, is_doubtful })
   }
 
   other_starts = search.pool.first_slots(fitting[0])
-    .filter(slot => slot.form == outermost.form and slot.number != layout.start)
+    .filter(slot => slot.form == form and slot.number != layout.start)
     .map(slot => slot.number)
-  Recovery { layout, items, other_starts }
+  found = Recovery { layout, items, other_starts }
+  if not found.gives_back(labels) { panic("a recovered layout writes the labels that it's from") }
+  found
+}
+
+// Returns each item's depth, which is what `label_items` takes.
+pub fn Recovery.depths(self) -> List<Size> { @items.map(item => item.depth) }
+
+fn Recovery.gives_back(self, labels: [Str]) -> Bool {
+  written = @layout.label_items(@depths()) catch _ { return false }
+  written == labels.map(label => copy label)
 }
 
 // Returns, for each label, the states after it of the nestings that fit the whole document.
@@ -85,7 +100,8 @@ fn Search.likeliest_depths(edit self, labels: [Str], fitting: [States]) -> (List
       @pool.shared(@follow(chosen, labels[index]), fitting[index])
     }
 
-    (last, chosen) = @likeliest_depth(next, last)
+    last = @likeliest_depth(next, last)
+    chosen = @pool.with_open(next, last + 1)
     depths.push(last)
   }
 
@@ -93,27 +109,27 @@ fn Search.likeliest_depths(edit self, labels: [Str], fitting: [States]) -> (List
 }
 
 // Continuing a deeper level beats continuing a shallower one, and either beats opening one.
-fn Search.likeliest_depth(edit self, states: States, last: Size) -> (Size, States) {
+fn Search.likeliest_depth(edit self, states: States, last: Size) -> Size {
   for depth in reverse 0..last + 1 {
-    kept = @pool.with_open(states, depth + 1)
-    if kept != no_states { return (depth, kept) }
+    if @pool.with_open(states, depth + 1) != no_states { return depth }
   }
 
-  (last + 1, states)
+  Size.of(last + 1) else panic("a depth is less than the number of labels")
 }
 
-// Returns the layout of one of a document's last states, and that state's outermost slot. `count`
-// is how many items are at that level.
-fn Search.likeliest_layout(self, states: States, count: Int) -> (Layout, Slot) {
+// Returns the layout of one of a document's last states, and the form of its outermost level, which
+// has `count` items.
+fn Search.likeliest_layout(self, states: States, count: Size) -> (Layout, Size) {
   options = @pool.first_slots(states).map(slot => {
-    (slot.number - (count - 1), slot.number, @lowest_state(slot, @pool.after(states, slot)))
+    start = slot.number.checked_sub(count - 1) else panic("the count began at an Int")
+    (start, slot, @lowest_state(slot, @pool.after(states, slot)))
   })
 
-  (start, _, slots) = options.min_by(((start, last, slots)) => {
-    (farthest_from_zero([start, last]), slots.map(slot => @form(slot).rank))
+  (start, outermost, slots) = options.min_by(((start, outermost, slots)) => {
+    (farthest_from_zero([start, outermost.number]), slots.map(slot => @form(slot).rank))
   }) else panic("a nesting fits")
 
-  (Layout { levels: slots.map(slot => @form(slot).level), start }, slots[0])
+  (Layout { levels: slots.map(slot => @form(slot).level), start }, outermost.form)
 }
 
 // Forms are in the order of their styles, so the lowest slot at each level has the earliest style.

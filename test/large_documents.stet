@@ -97,7 +97,7 @@ fn Document.check_recovery(self) {
   found = recover(labels)
   @check_time(began, "recovered")
 
-  @require_that(found.items.map(item => item.depth) == @depths, "the depths are wrong")
+  @require_that(found.depths() == @depths, "the depths are wrong")
   @require_that(found.items.map(item => item.is_doubtful) == @is_doubtful, "the doubts are wrong")
   @require_that(@depths.max() == found.layout.levels.size - 1, "the levels are wrong")
 }

@@ -7,8 +7,6 @@ fn recovered(labels: Str, styles: [Style] = common_styles) -> Recovery {
   recover(labels.words().list(), styles)
 }
 
-fn depths_of(found: Recovery) -> List<Size> { found.items.map(item => item.depth) }
-
 // Each item's numbers, with a question mark if it's doubtful.
 fn numbers_of(labels: Str, styles: [Style] = common_styles) -> Text {
   recovered(labels, styles).items
@@ -25,11 +23,11 @@ fn levels_of(found: Recovery) -> List<Text> {
 test "a contract's counters and paths are recovered" {
   labels = "1. 1.1 (a) (b) (i) (ii) 1.2 2. 2.1 (a)"
   found = recovered(labels)
-  expect depths_of(found) == [0, 1, 2, 2, 3, 3, 1, 0, 1, 2]
+  expect found.depths() == [0, 1, 2, 2, 3, 3, 1, 0, 1, 2]
   expect levels_of(found)
     == ["decimal. counter", "decimal path", "(lower-alpha) counter", "(lower-roman) counter"]
   expect numbers_of(labels) == "1 1,1 1,1,1 1,1,2 1,1,2,1 1,1,2,2 1,2 2 2,1 2,1,1"
-  expect found.layout.label_items(depths_of(found)).join(" ") == labels
+  expect found.layout.label_items(found.depths()).join(" ") == labels
 }
 
 test "later labels settle whether (i) is a letter or a numeral" {
@@ -76,7 +74,7 @@ test "a document is refused at the first label that nothing fits" {
 test "a recovered layout renumbers an edited document" {
   styles = common_styles + [upper_roman.wrapped("Part ", "")]
   found = recover(["Part IV", "IV.1", "(a)", "IV.2", "Part V"], styles)
-  expect depths_of(found) == [0, 1, 2, 1, 0] and not found.items.any(item => item.is_doubtful)
+  expect found.depths() == [0, 1, 2, 1, 0] and not found.items.any(item => item.is_doubtful)
   expect found.layout.label_items([0, 1, 1, 2, 1, 0, 1])
     == ["Part IV", "IV.1", "IV.2", "(a)", "IV.3", "Part V", "V.1"]
 }
