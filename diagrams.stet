@@ -7,9 +7,11 @@
 
 must only panic explicitly
 
+part proofs/diagrams
+
 // A level's form and number. It's open if the latest item is at or inside it. Otherwise it has
 // counted no items yet, and nor have those inside it.
-pub data Slot { form: Size, is_open: Bool = false, number: Int = 0 }
+pub data Slot { form: Size, is_open: Bool = false, number: Int = 0 } where is_open or number == 0
 
 Slot is Ordered
 
@@ -41,16 +43,32 @@ pub type Pool {
   branches: Map<Branch, Span> = Map(),
   // Without these, a part that's shared would be visited once for each way of reaching it.
   answers: Map<Question, States> = Map(),
+  trees: ProofOnly<List<Tree>> = proof_only([]),
 }
+  claim @trees.size == @branches.size
+  claim every states in 0..@branches.size { is_sound(@branches, @trees, states) }
+  claim every question, answer in @answers { question.is_answered_by(answer, @trees) }
 
 pub fn Pool.new() -> Pool { Pool {} }
 
 pub fn Pool.branch(self, states: States) -> Branch? {
+  claim (result is not none) == (states >= 0 and @holds(states))
+  claim if result is some(branch) {
+    no_states < branch.inner < states
+      and no_states <= branch.others < states
+      and @tree(states) == :branch(branch.slot, @tree(branch.inner), @tree(branch.others))
+      and @tree(branch.others).is_above(branch.slot)
+  }
+
   if 0 <= states < @branches.size { @branches.key_at(states) } else { none }
 }
 
 // Returns none for `no_states`.
 pub fn Pool.span(self, states: States) -> Span? {
+  claim (result is not none) == (states != no_states and @holds(states))
+  claim if result is some(span) { span.covers(@tree(states)) }
+  claim if result is some(span) { span.fewest <= span.most <= states + 1 }
+
   if states == no_slots { return Span { fewest: 0, most: 0 } }
   if 0 <= states < @branches.size { @branches.value_at(states) } else { none }
 }
@@ -59,6 +77,8 @@ pub fn Pool.span(self, states: States) -> Span? {
 pub fn Pool.first_slots(self, states: States) -> List<Slot> {
   var slots = List<Slot>(), left = states
   while @branch(left) is some(branch) {
+    decreases left
+
     slots.push(branch.slot)
     left = branch.others
   }
@@ -68,8 +88,18 @@ pub fn Pool.first_slots(self, states: States) -> List<Slot> {
 
 // Returns what follows this slot in the states that start with it.
 pub fn Pool.after(self, states: States, slot: Slot) -> States {
+  claim @holds(result)
+  claim every rest: State {
+    if @tree(states).has(:slot(slot, rest)) { @tree(result).has(rest) }
+  }
+
   var left = states
   while @branch(left) is some(branch) {
+    decreases left
+    invariant every rest: State {
+      if @tree(states).has(:slot(slot, rest)) { @tree(left).has(:slot(slot, rest)) }
+    }
+
     if branch.slot == slot { return branch.inner }
     left = branch.others
   }
@@ -77,8 +107,34 @@ pub fn Pool.after(self, states: States, slot: Slot) -> States {
   no_states
 }
 
+// Whether one of the states is the one with no slots.
+pub fn Pool.has_no_slots(self, states: States) -> Bool {
+  claim result == @tree(states).has(:end)
+
+  var left = states
+  while @branch(left) is some(branch) {
+    decreases left
+    invariant @tree(left).has(:end) == @tree(states).has(:end)
+
+    left = branch.others
+  }
+
+  left == no_slots
+}
+
 // Returns `states`, along with each of `inner` with the slot put before it.
 pub fn Pool.add(edit self, states: States, slot: Slot, inner: States) -> States {
+  proved require @holds(states), @holds(inner)
+  claim @extends(old self) and @holds(result)
+  claim @tree(result).includes(@tree(states))
+  claim every rest: State {
+    if @tree(inner).has(rest) { @tree(result).has(:slot(slot, rest)) }
+  }
+
+  claim every lower: Slot {
+    if lower < slot and @tree(states).is_above(lower) { @tree(result).is_above(lower) }
+  }
+
   if inner == no_states { return states }
   if @branch(states) is some(first) {
     if first.slot == slot { return @make(slot, @union(first.inner, inner), first.others) }
@@ -91,58 +147,93 @@ pub fn Pool.add(edit self, states: States, slot: Slot, inner: States) -> States 
 }
 
 fn Pool.make(edit self, slot: Slot, inner: States, others: States) -> States {
-  below = @span(inner) else return others
-  var span = if not slot.is_open {
-    Span { fewest: 0, most: 0 }
-  } else {
-    Span { fewest: below.fewest + 1, most: below.most + 1 }
-  }
+  proved require @holds(inner), @holds(others), inner != no_states, @tree(others).is_above(slot)
+  claim @extends(old self) and @holds(result)
+  claim @tree(result) == :branch(slot, @tree(inner), @tree(others))
 
+  below = @span(inner) else panic("only no_states has no span")
+  own = if slot.is_open { 1 } else { 0 }
+  var span = Span { fewest: below.fewest + own, most: below.most + own }
   if @span(others) is some(beside) {
     span = Span { fewest: min(span.fewest, beside.fewest), most: max(span.most, beside.most) }
   }
 
-  @branches.position_or_insert(Branch { slot, inner, others }, span)
+  size = @branches.size
+  states = @branches.position_or_insert(Branch { slot, inner, others }, span)
+  if states == size {
+    @trees =
+      proof_only(@trees + [Tree.branch(slot, tree_of(@trees, inner), tree_of(@trees, others))])
+  }
+
+  states
 }
 
 pub fn Pool.union(edit self, one: States, other: States) -> States {
+  proved require @holds(one), @holds(other)
+  claim @extends(old self) and @holds(result)
+  claim @tree(result).includes(@tree(one)) and @tree(result).includes(@tree(other))
+
   if one == other or one == no_states { return other }
   if other == no_states { return one }
   branch = @branch(one) else return @union(other, one)
   if @answers.get(:union(one, other)) is some(known) { return known }
 
   both = @add(@union(branch.others, other), branch.slot, branch.inner)
-  @answers[:union(one, other)] = both
-  both
+  prove @tree(both).includes(@tree(one)) and @tree(both).includes(@tree(other))
+  @remember(:union(one, other), both)
 }
 
 // Returns the states with all of their slots closed.
 pub fn Pool.closed(edit self, states: States) -> States {
+  proved require @holds(states)
+  claim @extends(old self) and @holds(result)
+  claim @tree(result).includes_closed(@tree(states))
+
   branch = @branch(states) else return states
-  if @span(states)?.most == 0 { return states }
+  if @is_closed(states) { return states }
   if @answers.get(:closed(states)) is some(known) { return known }
 
   closed = @add(@closed(branch.others), branch.slot.closed(), @closed(branch.inner))
-  @answers[:closed(states)] = closed
-  closed
+  @remember(:closed(states), closed)
+}
+
+fn Pool.is_closed(self, states: States) -> Bool {
+  claim every state: State {
+    if result and @tree(states).has(state) { state.closed() == state }
+  }
+
+  @span(states)?.most == 0
 }
 
 // Returns those of the states that are in `wanted`, either as they are or once they're closed.
 pub fn Pool.shared(edit self, states: States, wanted: States, once_closed: Bool = false) -> States {
+  proved require @holds(states), @holds(wanted)
+  claim @extends(old self) and @holds(result)
+  claim @tree(result).includes_shared(@tree(states), @tree(wanted), once_closed)
+
   if wanted == no_states or states == no_states { return no_states }
   branch = @branch(states) else return if @has_no_slots(wanted) { states } else { no_states }
-  if states == wanted and (not once_closed or @span(states)?.most == 0) { return states }
+  if states == wanted and (not once_closed or @is_closed(states)) { return states }
   if @answers.get(:shared(states, wanted, once_closed)) is some(known) { return known }
 
   slot = if once_closed { branch.slot.closed() } else { branch.slot }
   inner = @shared(branch.inner, @after(wanted, slot), once_closed)
-  shared = @make(branch.slot, inner, @shared(branch.others, wanted, once_closed))
-  @answers[:shared(states, wanted, once_closed)] = shared
-  shared
+  shared = @add(@shared(branch.others, wanted, once_closed), branch.slot, inner)
+  proof shared_branch(
+    @tree(shared),
+    branch.slot,
+    @tree(branch.inner),
+    @tree(branch.others),
+    @tree(wanted),
+    once_closed,
+  )
+  @remember(:shared(states, wanted, once_closed), shared)
 }
 
 // Returns those of the states that have this many open slots.
 pub fn Pool.with_open(edit self, states: States, count: Int) -> States {
+  claim @extends(old self) and @holds(result)
+
   span = @span(states) else return no_states
   if count < span.fewest or count > span.most { return no_states }
   if span.fewest == span.most { return states }
@@ -150,17 +241,93 @@ pub fn Pool.with_open(edit self, states: States, count: Int) -> States {
   if @answers.get(:with_open(states, count)) is some(known) { return known }
 
   inner = @with_open(branch.inner, if branch.slot.is_open { count - 1 } else { count })
-  kept = @make(branch.slot, inner, @with_open(branch.others, count))
-  @answers[:with_open(states, count)] = kept
-  kept
+  kept = @add(@with_open(branch.others, count), branch.slot, inner)
+  @remember(:with_open(states, count), kept)
 }
 
-// Whether one of the states is the one with no slots.
-pub fn Pool.has_no_slots(self, states: States) -> Bool {
-  var left = states
-  while @branch(left) is some(branch) { left = branch.others }
-  left == no_slots
+fn Pool.remember(edit self, question: Question, answer: States) -> States {
+  proved require question.is_answered_by(answer, @trees)
+  claim result == answer and @trees == old @trees
+
+  @answers[question] = answer
+  answer
 }
 
 // Frees what was remembered of earlier calls. The sets stay as they are.
-pub fn Pool.forget_answers(edit self) { @answers.clear() }
+pub fn Pool.forget_answers(edit self) {
+  claim @extends(old self)
+
+  @answers.clear()
+}
+
+// The claims are written in terms of these definitions, which are never compiled. They say that no
+// call loses a state. That none gains one is only tested.
+
+pub spec type State = end | slot(Slot, State)
+
+pub spec fn State.open_count(self) -> Int {
+  claim result >= 0
+
+  :slot(slot, rest) = self else return 0
+  rest.open_count() + if slot.is_open { 1 } else { 0 }
+}
+
+pub spec fn State.closed(self) -> State {
+  claim if @open_count() == 0 { result == self }
+
+  :slot(slot, rest) = self else return :end
+  :slot(slot.closed(), rest.closed())
+}
+
+// A set with none of its parts shared, which means the same whatever is added to the pool.
+pub spec type Tree = no_states | no_slots | branch(Slot, Tree, Tree)
+
+pub spec fn Tree.has(self, state: State) -> Bool {
+  match self {
+    :no_states => false
+    :no_slots => state is :end
+    :branch(first, inner, others) => if state is :slot(slot, rest) and slot == first {
+      inner.has(rest)
+    } else {
+      others.has(state)
+    }
+  }
+}
+
+pub spec fn Tree.includes(self, other: Tree) -> Bool {
+  every state: State {
+    if other.has(state) { @has(state) }
+  }
+}
+
+pub spec fn Tree.includes_closed(self, other: Tree) -> Bool {
+  every state: State {
+    if other.has(state) { @has(state.closed()) }
+  }
+}
+
+pub spec fn Tree.includes_shared(self, other: Tree, wanted: Tree, once_closed: Bool) -> Bool {
+  every state: State {
+    if other.has(state) and wanted.has(if once_closed { state.closed() } else { state }) {
+      @has(state)
+    }
+  }
+}
+
+// Whether each first slot is higher than this one.
+pub spec fn Tree.is_above(self, slot: Slot) -> Bool {
+  :branch(first, _, others) = self else return true
+  slot < first and others.is_above(slot)
+}
+
+pub spec fn Span.covers(self, tree: Tree) -> Bool {
+  every state: State {
+    if tree.has(state) { @fewest <= state.open_count() <= @most }
+  }
+}
+
+pub spec fn Pool.holds(self, states: States) -> Bool { no_states <= states < @trees.size }
+
+pub spec fn Pool.tree(self, states: States) -> Tree { tree_of(@trees, states) }
+
+pub spec fn Pool.extends(self, earlier: Pool) -> Bool { earlier.trees.is_prefix_of(@trees) }
