@@ -4,11 +4,12 @@ pub module
 
 must only panic explicitly
 
-import ./diagrams { Pool, Slot, States, no_slots, no_states }
+import ./diagrams { Branch, Pool, Slot, State, States, Tree, no_slots, no_states }
 import ./notation { Notation, Symbol, Weight }
 import ./proofs/characters
 
 part declaring
+part forms
 part gaps
 part guessing
 part laws
@@ -16,6 +17,7 @@ part layout
 part outline
 part presets
 part proofs/outline
+part proofs/search
 part reading
 part recovering
 part search

@@ -122,6 +122,22 @@ pub fn Pool.has_no_slots(self, states: States) -> Bool {
   left == no_slots
 }
 
+// Returns the set that has each of these slots as a state by itself.
+pub fn Pool.singles(edit self, slots: [Slot]) -> States {
+  claim @extends(old self) and @holds(result)
+  claim every slot in slots { @tree(result).has(:slot(slot, :end)) }
+
+  var states = no_states
+  for done, slot in reverse slots {
+    invariant @extends(old self) and @holds(states)
+    invariant every i in done..slots.size { @tree(states).has(:slot(slots[i], :end)) }
+
+    states = @add(states, slot, no_slots)
+  }
+
+  states
+}
+
 // Returns `states`, along with each of `inner` with the slot put before it.
 pub fn Pool.add(edit self, states: States, slot: Slot, inner: States) -> States {
   proved require @holds(states), @holds(inner)

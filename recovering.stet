@@ -43,7 +43,7 @@ pub fn recover(labels: [Str], styles: [Style] = common_styles) -> Recovery
 
   if labels.is_empty() { fail RecoveryError.empty }
 
-  var search = Search(styles)
+  var search = Search { forms: forms_of(styles) }
   fitting = search.fitting_states(labels)
   (depths, chosen) = search.likeliest_depths(labels, fitting)
   (layout, form) = search.likeliest_layout(chosen, depths.count(depth => depth == 0))
@@ -75,7 +75,12 @@ fn Recovery.gives_back(self, labels: [Str]) -> Bool {
 fn Search.fitting_states(edit self, labels: [Str]) -> List<States> fails RecoveryError | ReadError {
   var fitting = List<States>()
   for index, label in labels {
-    states = if fitting.last() is some(last) { @follow(last, label) } else { @begin(label) }
+    states = if fitting.last() is some(last) {
+      @follow(last, label)
+    } else {
+      @pool.singles(outermost_slots(@forms, label))
+    }
+
     if states == no_states { fail RecoveryError.no_nesting(index) }
     fitting.push(states)
   }

@@ -19,7 +19,7 @@ pub fn Style.can_express(self, number: Int) -> Bool {
 
 // Returns whether this is the number's label. Its real one may be far too long to build, so the
 // symbols are counted first.
-fn Style.is_written_as(self, number: Int, label: Str) -> Bool {
+fn Style.is_written_as(self, number: Int, label: [u8]) -> Bool {
   claim result == (@label_of(number) == label)
 
   if @tier_for(number) is some(tier) {
@@ -32,7 +32,7 @@ fn Style.is_written_as(self, number: Int, label: Str) -> Bool {
     if not tier.notation.has_spelling(magnitude(number), label.size) { return false }
   }
 
-  @write(number) == label
+  @write(number).bytes == label
 }
 
 fn Style.write_bare(self, number: Int) -> Text {
