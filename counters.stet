@@ -16,6 +16,7 @@ part laws
 part layout
 part outline
 part presets
+part proofs/nesting
 part proofs/outline
 part proofs/search
 part reading

@@ -165,7 +165,7 @@ fn Form.entered(self, slot: Slot, label: Str, outside: Outside) -> Outside? {
 // The claims are written in terms of these definitions, which are never compiled.
 
 spec fn are_forms_of(forms: [Form], styles: [Style]) -> Bool {
-  every level: Level {
+  forms.size <= 1 << 56 and every level: Level {
     if level.style.is_offered(styles) {
       any form in forms { form.level == level }
     }

@@ -122,6 +122,7 @@ pub spec fn Layout.label_of(self, depths: [Size], item: Int) -> [u8] {
 pub spec fn Layout.numbers_of(self, depths: [Size], item: Int) -> [Int] {
   decreases item
   claim if 0 <= item < depths.size { result.size == depths[item] + 1 }
+  claim every number in result { number >= Int.min_value() }
 
   depth = depths.get(item) else return []
   if item == 0 { return [@start] + ones(depth) }

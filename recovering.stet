@@ -147,3 +147,36 @@ fn Search.lowest_state(self, outermost: Slot, inner: States) -> List<Slot> {
 
   slots
 }
+
+// The claims are written in terms of these definitions, which are never compiled.
+
+// A way to account for a document. The layout may have levels that it doesn't use.
+pub spec data Nesting { layout: Layout, depths: List<Size> }
+
+// Whether the nesting fits the first `count` labels.
+pub spec fn Nesting.fits(self, labels: [Str], count: Int, styles: [Style]) -> Bool {
+  0 < count <= min(labels.size, @depths.size)
+    and @layout.is_recoverable(styles)
+    and @depths[0] == 0
+    and (every i in 1..count { @depths[i] <= @depths[i - 1] + 1 })
+    and (every i in 0..count { @depths[i] < @layout.levels.size })
+    and @layout.can_count(@depths, count)
+    and every i in 0..count { @layout.label_of(@depths, i) == labels[i] }
+}
+
+// Whether each level has an offered style that expresses its first number, the outermost shows its
+// counter, and no two that show their counters write 1 alike.
+pub spec fn Layout.is_recoverable(self, styles: [Style]) -> Bool {
+  @levels[0].shows is :counter
+    and (every depth, level in @levels {
+      level.style.is_offered(styles)
+        and level.style.own.expresses(if depth == 0 { @start } else { 1 })
+    })
+    and every depth, level in @levels {
+      every outer in 0..depth {
+        level.shows is :path
+          or @levels[outer].shows is :path
+          or @levels[outer].style.label_of(1) != level.style.label_of(1)
+      }
+    }
+}
