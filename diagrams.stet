@@ -142,6 +142,7 @@ pub fn Pool.singles(edit self, slots: [Slot]) -> States {
 pub fn Pool.add(edit self, states: States, slot: Slot, inner: States) -> States {
   proved require @holds(states), @holds(inner)
   claim @extends(old self) and @holds(result)
+  claim if result == no_states { inner == no_states }
   claim @tree(result).includes(@tree(states))
   claim every rest: State {
     if @tree(inner).has(rest) { @tree(result).has(:slot(slot, rest)) }
@@ -188,6 +189,7 @@ pub fn Pool.union(edit self, one: States, other: States) -> States {
   proved require @holds(one), @holds(other)
   claim @extends(old self) and @holds(result)
   claim @tree(result).includes(@tree(one)) and @tree(result).includes(@tree(other))
+  claim if result == no_states { one == no_states }
 
   if one == other or one == no_states { return other }
   if other == no_states { return one }

@@ -41,18 +41,43 @@ pub fn recover(labels: [Str], styles: [Style] = common_styles) -> Recovery
     result.layout.label_items(result.depths()) returns written and written == labels
   }
 
+  // A document is only refused for the reason that's given.
+  claim (fails RecoveryError.empty) == labels.is_empty()
+  claim if fails RecoveryError.no_nesting(index) {
+    0 <= index < labels.size and every nesting: Nesting {
+      every count in index + 1..=labels.size { not nesting.fits(labels, count, styles) }
+    }
+  }
+
+  claim if fails ReadError(problem) {
+    problem is :too_many_splits and any style in styles { style.has_shared_spelling() }
+  }
+
+  // An item that isn't doubtful has the same depth in every nesting that fits.
+  claim if succeeds {
+    result.items.size == labels.size and every nesting: Nesting {
+      if nesting.fits(labels, labels.size, styles) {
+        every i, item in result.items { item.is_doubtful or item.depth == nesting.depths[i] }
+      }
+    }
+  }
+
   if labels.is_empty() { fail RecoveryError.empty }
 
-  var search = Search { forms: forms_of(styles) }
-  fitting = search.fitting_states(labels)
-  (depths, chosen) = search.likeliest_depths(labels, fitting)
-  (layout, form) = search.likeliest_layout(chosen, depths.count(depth => depth == 0))
+  var (search, fitting) = search_nestings(labels, styles)
+  (choices, chosen) = search.likeliest_depths(labels, fitting)
+  (layout, form) = search.likeliest_layout(chosen, choices.count(choice => choice.depth == 0))
+  items = layout.items_of(choices)
 
-  var items = List<Item>(), numbers = List<Int>()
-  for index, depth in depths {
-    layout.count_item(edit numbers, depth)
-    is_doubtful = search.pool.span(fitting[index]) is some(span) and span.fewest != span.most
-    items.push(Item { depth, numbers, is_doubtful })
+  // The search kept each nesting's states, and those have the nesting's depths.
+  prove every nesting: Nesting {
+    every i in 0..labels.size {
+      if nesting.fits(labels, labels.size, styles) {
+        items[i].is_doubtful or items[i].depth == nesting.depths[i]
+      }
+    }
+  } by {
+    state_has_depth(search.forms, nesting, i)
   }
 
   other_starts = search.pool.first_slots(fitting[0])
@@ -72,13 +97,37 @@ fn Recovery.gives_back(self, labels: [Str]) -> Bool {
 }
 
 // Returns, for each label, the states after it of the nestings that fit the whole document.
-fn Search.fitting_states(edit self, labels: [Str]) -> List<States> fails RecoveryError | ReadError {
+fn search_nestings(labels: [Str], styles: [Style]) -> (Search, List<States>)
+    fails RecoveryError | ReadError {
+  require labels.size > 0
+  claim if succeeds {
+    result.1.size == labels.size and result.0.keeps_nestings(result.1, labels, styles)
+  }
+
+  claim if fails RecoveryError(problem) {
+    problem is :no_nesting(index) and 0 <= index < labels.size and every nesting: Nesting {
+      every count in index + 1..=labels.size { not nesting.fits(labels, count, styles) }
+    }
+  }
+
+  claim if fails ReadError(problem) {
+    problem is :too_many_splits and any style in styles { style.has_shared_spelling() }
+  }
+
+  var search = Search { forms: forms_of(styles) }
+  var states = search.pool.singles(outermost_slots(search.forms, labels[0]))
+  proof first_item_is_kept(search, states, labels, styles)
+
   var fitting = List<States>()
   for index, label in labels {
-    states = if fitting.last() is some(last) {
-      @follow(last, label)
-    } else {
-      @pool.singles(outermost_slots(@forms, label))
+    invariant are_forms_of(search.forms, styles) and fitting.size == index
+    invariant search.keeps_item(states, labels, styles, max(index - 1, 0))
+    invariant every i, each in fitting { search.keeps_item(each, labels, styles, i) }
+
+    if index > 0 {
+      spec before = states
+      states = search.follow(states, label)
+      proof next_item_is_kept(search, before, states, labels, styles, index)
     }
 
     if states == no_states { fail RecoveryError.no_nesting(index) }
@@ -87,35 +136,71 @@ fn Search.fitting_states(edit self, labels: [Str]) -> List<States> fails Recover
 
   // So far, those only fit the labels up to their own.
   for index in reverse 1..labels.size {
-    fitting[index - 1] = @trace(fitting[index - 1], labels[index], fitting[index])
+    invariant are_forms_of(search.forms, styles) and fitting.size == labels.size
+    invariant search.keeps_nestings(fitting, labels, styles)
+
+    (before, after) = (fitting[index - 1], fitting[index])
+    kept = search.trace(before, labels[index], after)
+    proof earlier_item_is_kept(search, before, after, kept, labels, styles, index)
+    fitting[index - 1] = kept
   }
 
-  fitting
+  (search, fitting)
 }
 
-// Returns the depths that are preferred, and the last states of the nestings that have them.
-fn Search.likeliest_depths(edit self, labels: [Str], fitting: [States]) -> (List<Size>, States) {
-  require labels.size == fitting.size, labels.size > 0
+data Choice { depth: Size, is_doubtful: Bool }
 
-  var depths: List<Size> = [0], chosen = fitting[0], last: Size = 0
-  for index in 1..labels.size {
-    next = if chosen == fitting[index - 1] {
-      fitting[index]
+// Returns the depths that are preferred, and the last states of the nestings that have them.
+fn Search.likeliest_depths(edit self, labels: [Str], fitting: [States]) -> (List<Choice>, States) {
+  require labels.size == fitting.size
+  proved require every states in fitting { @pool.holds(states) }
+  claim @extends(old self) and result.0.size == labels.size
+  claim every i, choice in result.0 { choice.is_agreed(@pool.tree(fitting[i])) }
+
+  var choices = List<Choice>(), chosen = no_states
+  for index, states in fitting {
+    invariant @extends(old self) and @pool.holds(chosen) and choices.size == index
+    invariant every i, choice in choices { choice.is_agreed(@pool.tree(fitting[i])) }
+
+    // Until a choice has left some nestings out, all of the next states are still possible.
+    possible = if index == 0 or chosen == fitting[index - 1] {
+      states
     } else {
-      @pool.shared(@follow(chosen, labels[index]), fitting[index])
+      @pool.shared(@follow(chosen, labels[index]), states)
     }
 
-    last = @likeliest_depth(next, last)
-    chosen = @pool.with_open(next, last + 1)
-    depths.push(last)
+    choice = match @only_depth(states) {
+      some(depth) => Choice { depth, is_doubtful: false }
+      none => Choice {
+        depth: @likeliest_depth(possible, choices.last()?.depth else 0),
+        is_doubtful: true,
+      }
+    }
+
+    chosen = @pool.with_open(possible, choice.depth + 1)
+    choices.push(choice)
   }
 
-  (depths, chosen)
+  (choices, chosen)
+}
+
+// Returns the depth of the latest item, if it's the same in all of the states.
+fn Search.only_depth(self, states: States) -> Size? {
+  claim if result is some(depth) {
+    Choice { depth, is_doubtful: false }.is_agreed(@pool.tree(states))
+  }
+
+  span = try @pool.span(states)
+  if span.fewest == span.most { Size.of(span.most - 1) } else { none }
 }
 
 // Continuing a deeper level beats continuing a shallower one, and either beats opening one.
 fn Search.likeliest_depth(edit self, states: States, last: Size) -> Size {
+  claim @extends(old self)
+
   for depth in reverse 0..last + 1 {
+    invariant @extends(old self)
+
     if @pool.with_open(states, depth + 1) != no_states { return depth }
   }
 
@@ -148,13 +233,27 @@ fn Search.lowest_state(self, outermost: Slot, inner: States) -> List<Slot> {
   slots
 }
 
+fn Layout.items_of(self, choices: [Choice]) -> List<Item> {
+  claim result.size == choices.size and every i, item in result {
+    item.depth == choices[i].depth and item.is_doubtful == choices[i].is_doubtful
+  }
+
+  var items = List<Item>(), numbers = List<Int>()
+  for choice in choices {
+    @count_item(edit numbers, choice.depth)
+    items.push(Item { depth: choice.depth, numbers, is_doubtful: choice.is_doubtful })
+  }
+
+  items
+}
+
 // The claims are written in terms of these definitions, which are never compiled.
 
 // A way to account for a document. The layout may have levels that it doesn't use.
-pub spec data Nesting { layout: Layout, depths: List<Size> }
+data Nesting { layout: Layout, depths: List<Size> }
 
 // Whether the nesting fits the first `count` labels.
-pub spec fn Nesting.fits(self, labels: [Str], count: Int, styles: [Style]) -> Bool {
+spec fn Nesting.fits(self, labels: [Str], count: Int, styles: [Style]) -> Bool {
   0 < count <= min(labels.size, @depths.size)
     and @layout.is_recoverable(styles)
     and @depths[0] == 0
@@ -166,7 +265,7 @@ pub spec fn Nesting.fits(self, labels: [Str], count: Int, styles: [Style]) -> Bo
 
 // Whether each level has an offered style that expresses its first number, the outermost shows its
 // counter, and no two that show their counters write 1 alike.
-pub spec fn Layout.is_recoverable(self, styles: [Style]) -> Bool {
+spec fn Layout.is_recoverable(self, styles: [Style]) -> Bool {
   @levels[0].shows is :counter
     and (every depth, level in @levels {
       level.style.is_offered(styles)

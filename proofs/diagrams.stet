@@ -25,6 +25,7 @@ spec fn Question.is_answered_by(self, answer: States, trees: [Tree]) -> Bool {
   tree = tree_of(trees, answer)
   no_states <= answer < trees.size and match self {
     :union(one, other) => max(one, other) < trees.size
+      and answer != no_states
       and tree.includes(tree_of(trees, one))
       and tree.includes(tree_of(trees, other))
     :closed(states) => states < trees.size and tree.includes_closed(tree_of(trees, states))

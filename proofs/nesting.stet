@@ -231,3 +231,141 @@ proof fn inner_levels_close(
     inner_levels_close(forms, layout, before, after, used, depth + 1)
   }
 }
+
+// Whether a set has the state, after this item, of each nesting that fits at least that far.
+spec fn Search.keeps_item(self, states: States, labels: [Str], styles: [Style], item: Int) -> Bool {
+  @pool.holds(states) and has_nestings(@forms, @pool.tree(states), labels, styles, item, item + 1)
+}
+
+// Whether each set has its item's state in every nesting that fits the whole document.
+spec fn Search.keeps_nestings(self, fitting: [States], labels: [Str], styles: [Style]) -> Bool {
+  every item, states in fitting {
+    @pool.holds(states)
+      and has_nestings(@forms, @pool.tree(states), labels, styles, item, labels.size)
+  }
+}
+
+spec fn has_nestings(
+  forms: [Form],
+  tree: Tree,
+  labels: [Str],
+  styles: [Style],
+  item: Int,
+  least: Int,
+) -> Bool {
+  every nesting: Nesting {
+    every count in least..=labels.size {
+      if nesting.fits(labels, count, styles) { tree.has(nesting.state(forms, item)) }
+    }
+  }
+}
+
+// Whether the choice is either doubtful, or the depth of each of these states.
+spec fn Choice.is_agreed(self, tree: Tree) -> Bool {
+  @is_doubtful or every state: State {
+    if tree.has(state) { state.open_count() == @depth + 1 }
+  }
+}
+
+proof fn first_item_is_kept(search: Search, states: States, labels: [Str], styles: [Style]) {
+  require are_forms_of(search.forms, styles), labels.size > 0, search.pool.holds(states)
+  require every slot: Slot {
+    if is_outermost(search.forms, slot, labels[0]) {
+      search.pool.tree(states).has(:slot(slot, :end))
+    }
+  }
+
+  claim search.keeps_item(states, labels, styles, 0)
+
+  prove every nesting: Nesting {
+    every count in 1..=labels.size {
+      if nesting.fits(labels, count, styles) {
+        search.pool.tree(states).has(nesting.state(search.forms, 0))
+      }
+    }
+  } by {
+    if nesting.fits(labels, count, styles) {
+      first_state(search.forms, nesting, labels, count, styles)
+    }
+  }
+}
+
+proof fn next_item_is_kept(
+  search: Search,
+  before: States,
+  after: States,
+  labels: [Str],
+  styles: [Style],
+  item: Int,
+) {
+  require are_forms_of(search.forms, styles), 0 < item < labels.size, search.pool.holds(after)
+  require search.keeps_item(before, labels, styles, item - 1)
+  require every outside: Outside {
+    if is_way_to_take(search.forms, labels[item], outside) {
+      has_followed(
+        search.forms,
+        search.pool.tree(after),
+        search.pool.tree(before),
+        labels[item],
+        outside,
+      )
+    }
+  }
+
+  claim search.keeps_item(after, labels, styles, item)
+
+  prove every nesting: Nesting {
+    every count in item + 1..=labels.size {
+      if nesting.fits(labels, count, styles) {
+        search.pool.tree(after).has(nesting.state(search.forms, item))
+      }
+    }
+  } by {
+    if nesting.fits(labels, count, styles) {
+      next_state(search.forms, nesting, labels, count, styles, item)
+    }
+  }
+}
+
+proof fn earlier_item_is_kept(
+  search: Search,
+  before: States,
+  after: States,
+  kept: States,
+  labels: [Str],
+  styles: [Style],
+  item: Int,
+) {
+  require are_forms_of(search.forms, styles), 0 < item < labels.size
+  require has_nestings(
+    search.forms,
+    search.pool.tree(before),
+    labels,
+    styles,
+    item - 1,
+    labels.size,
+  )
+  require has_nestings(search.forms, search.pool.tree(after), labels, styles, item, labels.size)
+  require every outside: Outside {
+    if is_way_to_take(search.forms, labels[item], outside) {
+      has_traced(
+        search.forms,
+        search.pool.tree(kept),
+        search.pool.tree(before),
+        labels[item],
+        search.pool.tree(after),
+        outside,
+      )
+    }
+  }
+
+  claim has_nestings(search.forms, search.pool.tree(kept), labels, styles, item - 1, labels.size)
+
+  prove every nesting: Nesting {
+    if nesting.fits(labels, labels.size, styles) {
+      search.pool.tree(kept).has(nesting.state(search.forms, item - 1))
+    }
+  } by {
+    next_state(search.forms, nesting, labels, labels.size, styles, item)
+  }
+}
