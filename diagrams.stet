@@ -128,12 +128,7 @@ pub fn Pool.singles(edit self, slots: [Slot]) -> States {
   claim every slot in slots { @tree(result).has(:slot(slot, :end)) }
 
   var states = no_states
-  for done, slot in reverse slots {
-    invariant @extends(old self) and @holds(states)
-    invariant every i in done..slots.size { @tree(states).has(:slot(slots[i], :end)) }
-
-    states = @add(states, slot, no_slots)
-  }
+  for slot in reverse slots { states = @add(states, slot, no_slots) }
 
   states
 }

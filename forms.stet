@@ -92,10 +92,6 @@ fn new_slots(forms: [Form], label: Str, outside: Outside) -> List<Slot> {
   var slots = List<Slot>()
   if outside == :counter(true) { return slots }
   for index, form in forms {
-    invariant every slot: Slot {
-      if slot.form < index and is_new(forms, slot, label, outside) { slots.has(slot) }
-    }
-
     if form.counted(Slot { form: index }, label, outside) is some(slot)
         and form.level.style.can_express(1) {
       slots.push(slot)
@@ -113,11 +109,7 @@ fn ways_to_take(forms: [Form], label: Str) -> List<Outside> {
   }
 
   var ways: List<Outside> = [:counter(false)]
-  for done, form in forms {
-    invariant every outside: Outside {
-      if is_way_to_take(forms[..done], label, outside) { ways.has(outside) }
-    }
-
+  for form in forms {
     prefix = form.level.style.prefix
     if label.starts_with(prefix) { ways.push_unique(:path(prefix.size, prefix.size)) }
   }

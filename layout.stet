@@ -90,8 +90,6 @@ fn Layout.write_path_above(self, numbers: [Int], depth: Size) -> Text {
 
   var path = ""
   for outer in 0..depth {
-    invariant path == @path_above(numbers, outer)
-
     path.add(@level_at(outer).style.write_bare(numbers[outer]))
     path.add(".")
   }

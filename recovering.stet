@@ -136,7 +136,7 @@ fn search_nestings(labels: [Str], styles: [Style]) -> (Search, List<States>)
 
   // So far, those only fit the labels up to their own.
   for index in reverse 1..labels.size {
-    invariant are_forms_of(search.forms, styles) and fitting.size == labels.size
+    // Dropping the states that lead nowhere loses no nesting that fits to the end.
     invariant search.keeps_nestings(fitting, labels, styles)
 
     (before, after) = (fitting[index - 1], fitting[index])
@@ -160,7 +160,6 @@ fn Search.likeliest_depths(edit self, labels: [Str], fitting: [States]) -> (List
   var choices = List<Choice>(), chosen = no_states
   for index, states in fitting {
     invariant @extends(old self) and @pool.holds(chosen) and choices.size == index
-    invariant every i, choice in choices { choice.is_agreed(@pool.tree(fitting[i])) }
 
     // Until a choice has left some nestings out, all of the next states are still possible.
     possible = if index == 0 or chosen == fitting[index - 1] {
@@ -199,8 +198,6 @@ fn Search.likeliest_depth(edit self, states: States, last: Size) -> Size {
   claim @extends(old self)
 
   for depth in reverse 0..last + 1 {
-    invariant @extends(old self)
-
     if @pool.with_open(states, depth + 1) != no_states { return depth }
   }
 

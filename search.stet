@@ -61,7 +61,6 @@ fn Search.follow_inside(edit self, states: States, label: Str, outside: Outside)
   }
 
   prove has_followed(@forms, @pool.tree(next), @pool.tree(states), label, outside)
-  prove are_followed(@followed, @forms, @pool, label)
   @followed[(states, outside)] = next
   next
 }
@@ -89,7 +88,6 @@ fn Search.follow_branch(edit self, branch: Branch, label: Str, outside: Outside)
     next = @pool.add(next, counted, @pool.closed(inner))
   }
 
-  prove @pool.tree(next).includes(before)
   proof followed_branch(
     @forms,
     @pool.tree(next),
@@ -119,7 +117,6 @@ fn Search.trace(edit self, states: States, label: Str, wanted: States) -> States
   var kept = no_states
   ways = ways_to_take(@forms, label)
   for done, outside in ways {
-    invariant @extends(old self) and @pool.holds(kept)
     invariant are_traced(@traced, @forms, @pool, label)
     invariant every i in 0..done {
       has_traced(@forms, @pool.tree(kept), @pool.tree(states), label, @pool.tree(wanted), ways[i])
@@ -175,7 +172,6 @@ fn Search.trace_inside(
     @pool.tree(wanted),
     outside,
   )
-  prove has_traced(@forms, @pool.tree(kept), @pool.tree(states), label, @pool.tree(wanted), outside)
   prove are_traced(@traced, @forms, @pool, label)
   @traced[(states, wanted, outside)] = kept
   kept

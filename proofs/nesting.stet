@@ -57,10 +57,6 @@ proof fn first_state(forms: [Form], nesting: Nesting, labels: [Str], count: Int,
 
   spec slot = slot_at(forms, nesting.layout, [nesting.layout.start], 0)
   claim nesting.state(forms, 0) == :slot(slot, :end) and is_outermost(forms, slot, labels[0])
-
-  prove nesting.layout.numbers_of(nesting.depths, 0) == [nesting.layout.start]
-  prove levels_used(nesting.depths, 0) == 1
-  prove nesting.layout.label_of(nesting.depths, 0) == labels[0]
 }
 
 // Whether the label takes one state to the other, in one of the ways that it can be taken.
@@ -90,7 +86,6 @@ proof fn next_state(
   outside: Outside = if own.shows is :path { :path(start, start) } else { :counter(false) }
   prove labels[item] == layout.label_for(after)
   prove is_next(before, after)
-  prove is_way_to_take(forms, labels[item], outside)
   label_leads_on(forms, layout, styles, before, after, used, labels[item], 0, outside)
 }
 
@@ -142,8 +137,6 @@ proof fn label_leads_on(
 
   slot = slot_at(forms, layout, before, depth)
   next = slot_at(forms, layout, after, depth)
-  prove layout.level(depth).style.is_offered(styles)
-  prove slot.form < forms.size and forms[slot.form].level == layout.level(depth)
   form = forms[slot.form]
   if depth == after.size - 1 {
     own_level_counts(form, layout, after, used, slot, next, label, outside)
