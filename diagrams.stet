@@ -266,13 +266,6 @@ fn Pool.remember(edit self, question: Question, answer: States) -> States {
   answer
 }
 
-// Frees what was remembered of earlier calls. The sets stay as they are.
-pub fn Pool.forget_answers(edit self) {
-  claim @extends(old self)
-
-  @answers.clear()
-}
-
 // The claims are written in terms of these definitions, which are never compiled. They say that no
 // call loses a state. That none gains one is only tested.
 

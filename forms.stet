@@ -148,7 +148,8 @@ fn Form.entered(self, slot: Slot, label: Str, outside: Outside) -> Outside? {
       :counter(is_taken or (@level.shows is :counter and @label_for_one == label))
     :path(from, to) => {
       rest = try label.bytes.slice(to, label.size)
-      inside = try rest.strip_prefix(@level.style.write_bare(slot.number) + ".")
+      after_counter = try rest.strip_prefix(@level.style.write_bare(slot.number))
+      inside = try after_counter.strip_prefix(".")
       :path(from, label.size - inside.size)
     }
   }

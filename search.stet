@@ -27,7 +27,6 @@ fn Search.follow(edit self, states: States, label: Str) -> States {
   }
 
   @followed.clear()
-  @pool.forget_answers()
 
   var next = no_states
   ways = ways_to_take(@forms, label)
@@ -112,7 +111,6 @@ fn Search.trace(edit self, states: States, label: Str, wanted: States) -> States
   }
 
   @traced.clear()
-  @pool.forget_answers()
 
   var kept = no_states
   ways = ways_to_take(@forms, label)

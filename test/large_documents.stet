@@ -4,8 +4,7 @@ import counters { Layout, Level, RecoveryError, decimal, lower_alpha, recover, u
 
 const size = 100_000
 
-// Each takes a few seconds at most when optimized, which a script isn't. This leaves room for that,
-// and for a slow machine.
+// Each takes under ten seconds. This leaves room for a slow or busy machine.
 const time_limit = 60s
 
 const punctuation: List<(Text, Text)> = [
@@ -81,6 +80,17 @@ fn deep_paths() -> Document {
   }
 }
 
+// A thousand levels are used at the start and the end, and only the last labels settle an alphabet.
+fn long_closed_levels() -> Document {
+  descent = List.filled_by(1000, i => Size(i))
+  ending = descent + List.filled(30, Size(999))
+  Document {
+    ..deep_paths(),
+    name: "long closed levels",
+    depths: descent + List.filled(size - descent.size - ending.size, Size(0)) + ending,
+  }
+}
+
 fn Document.require_that(self, holds: Bool, problem: Str) {
   if not holds { fail Wrong { document: @name, problem } }
 }
@@ -114,7 +124,7 @@ fn Document.check_refusal(self) {
 }
 
 fn main() {
-  for document in [sections(), multiplied_doubts(), deep_paths()] {
+  for document in [sections(), multiplied_doubts(), deep_paths(), long_closed_levels()] {
     document.check_recovery()
     document.check_refusal()
   }
