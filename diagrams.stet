@@ -26,11 +26,14 @@ pub const no_states: States = -2
 pub const no_slots: States = -1
 
 // The states that are `slot` and then one of `inner`, along with `others`, whose first slots are
-// all higher. `inner` is never `no_states`, so each set can be made in only one way.
+// all higher. `inner` is never `no_states`, so that's the only set that's empty.
 pub data Branch { slot: Slot, inner: States, others: States }
 
 // The fewest and the most slots that are open in any of a set's states.
 pub data Span { fewest: Size, most: Size }
+
+// A table of branches that outgrows the processor's cache makes a large document twice as slow.
+const recent_limit = 20_000
 
 type Question =
   | union(States, States)
@@ -38,15 +41,21 @@ type Question =
   | shared(States, States, Bool)
   | with_open(States, Int)
 
-// Holds the sets. They never change, and two of them are equal only if they have the same states.
+// Holds the sets. They never change, so the same position always has the same states.
 pub type Pool {
-  branches: Map<Branch, Span> = Map(),
+  branches: List<(Branch, Span)> = [],
+  // These find a branch, so that it's shared and not made again. Each label replaces the open ones,
+  // so those can be forgotten, but a closed one may last to the end of the document.
+  recent_open: Map<Branch, States> = Map(),
+  all_closed: Map<Branch, States> = Map(),
   // Without these, a part that's shared would be visited once for each way of reaching it.
   answers: Map<Question, States> = Map(),
   trees: ProofOnly<List<Tree>> = proof_only([]),
 }
   claim @trees.size == @branches.size
   claim every states in 0..@branches.size { is_sound(@branches, @trees, states) }
+  claim every branch, states in @recent_open { @branches.get(states)?.0 == branch }
+  claim every branch, states in @all_closed { @branches.get(states)?.0 == branch }
   claim every question, answer in @answers { question.is_answered_by(answer, @trees) }
 
 pub fn Pool.new() -> Pool { Pool {} }
@@ -60,7 +69,7 @@ pub fn Pool.branch(self, states: States) -> Branch? {
       and @tree(branch.others).is_above(branch.slot)
   }
 
-  if 0 <= states < @branches.size { @branches.key_at(states) } else { none }
+  if 0 <= states < @branches.size { @branches[states].0 } else { none }
 }
 
 // Returns none for `no_states`.
@@ -70,7 +79,7 @@ pub fn Pool.span(self, states: States) -> Span? {
   claim if result is some(span) { span.fewest <= span.most <= states + 1 }
 
   if states == no_slots { return Span { fewest: 0, most: 0 } }
-  if 0 <= states < @branches.size { @branches.value_at(states) } else { none }
+  if 0 <= states < @branches.size { @branches[states].1 } else { none }
 }
 
 // Returns each first slot that the states have, from the lowest up.
@@ -158,10 +167,30 @@ pub fn Pool.add(edit self, states: States, slot: Slot, inner: States) -> States 
   @make(slot, inner, states)
 }
 
+// Returns the branch with other parts. They're usually the same ones, and then nothing is made.
+pub fn Pool.rebuilt(edit self, states: States, inner: States, others: States) -> States {
+  proved require @holds(states), @holds(inner), @holds(others)
+  claim @extends(old self) and @holds(result)
+  claim @tree(result).includes(@tree(others))
+  claim every rest: State {
+    if @tree(states) is :branch(slot, _, _) and @tree(inner).has(rest) {
+      @tree(result).has(:slot(slot, rest))
+    }
+  }
+
+  branch = @branch(states) else return others
+  if inner == branch.inner and others == branch.others { return states }
+  @add(others, branch.slot, inner)
+}
+
 fn Pool.make(edit self, slot: Slot, inner: States, others: States) -> States {
   proved require @holds(inner), @holds(others), inner != no_states, @tree(others).is_above(slot)
   claim @extends(old self) and @holds(result)
   claim @tree(result) == :branch(slot, @tree(inner), @tree(others))
+
+  branch = Branch { slot, inner, others }
+  made = if slot.is_open { @recent_open.get(branch) } else { @all_closed.get(branch) }
+  if made is some(known) { return known }
 
   below = @span(inner) else panic("only no_states has no span")
   own = if slot.is_open { 1 } else { 0 }
@@ -170,13 +199,11 @@ fn Pool.make(edit self, slot: Slot, inner: States, others: States) -> States {
     span = Span { fewest: min(span.fewest, beside.fewest), most: max(span.most, beside.most) }
   }
 
-  size = @branches.size
-  states = @branches.position_or_insert(Branch { slot, inner, others }, span)
-  if states == size {
-    @trees =
-      proof_only(@trees + [Tree.branch(slot, tree_of(@trees, inner), tree_of(@trees, others))])
-  }
-
+  states = @branches.size
+  spec tree = Tree.branch(slot, @tree(inner), @tree(others))
+  @branches.push((branch, span))
+  @trees = proof_only(@trees + [tree])
+  if slot.is_open { @recent_open[branch] = states } else { @all_closed[branch] = states }
   states
 }
 
@@ -231,7 +258,7 @@ pub fn Pool.shared(edit self, states: States, wanted: States, once_closed: Bool 
 
   slot = if once_closed { branch.slot.closed() } else { branch.slot }
   inner = @shared(branch.inner, @after(wanted, slot), once_closed)
-  shared = @add(@shared(branch.others, wanted, once_closed), branch.slot, inner)
+  shared = @rebuilt(states, inner, @shared(branch.others, wanted, once_closed))
   proof shared_branch(
     @tree(shared),
     branch.slot,
@@ -254,7 +281,7 @@ pub fn Pool.with_open(edit self, states: States, count: Int) -> States {
   if @answers.get(:with_open(states, count)) is some(known) { return known }
 
   inner = @with_open(branch.inner, if branch.slot.is_open { count - 1 } else { count })
-  kept = @add(@with_open(branch.others, count), branch.slot, inner)
+  kept = @rebuilt(states, inner, @with_open(branch.others, count))
   @remember(:with_open(states, count), kept)
 }
 
@@ -264,6 +291,13 @@ fn Pool.remember(edit self, question: Question, answer: States) -> States {
 
   @answers[question] = answer
   answer
+}
+
+// Call this between labels. The sets stay as they are.
+pub fn Pool.forget_old_branches(edit self) {
+  claim @extends(old self)
+
+  if @recent_open.size > recent_limit { @recent_open.clear() }
 }
 
 // The claims are written in terms of these definitions, which are never compiled. They say that no

@@ -27,6 +27,7 @@ fn Search.follow(edit self, states: States, label: Str) -> States {
   }
 
   @followed.clear()
+  @pool.forget_old_branches()
 
   var next = no_states
   ways = ways_to_take(@forms, label)
@@ -111,6 +112,7 @@ fn Search.trace(edit self, states: States, label: Str, wanted: States) -> States
   }
 
   @traced.clear()
+  @pool.forget_old_branches()
 
   var kept = no_states
   ways = ways_to_take(@forms, label)
@@ -157,7 +159,7 @@ fn Search.trace_inside(
 
   inner = @trace_branch(branch, label, wanted, outside)
   others = @trace_inside(branch.others, label, wanted, outside)
-  kept = @pool.add(others, branch.slot, inner)
+  kept = @pool.rebuilt(states, inner, others)
   proof traced_branch(
     @forms,
     @pool.tree(kept),

@@ -6,10 +6,9 @@ spec fn tree_of(trees: [Tree], states: States) -> Tree {
   trees.get(states) else if states == no_slots { :no_slots } else { :no_states }
 }
 
-spec fn is_sound(branches: Map<Branch, Span>, trees: [Tree], states: States) -> Bool {
+spec fn is_sound(branches: [(Branch, Span)], trees: [Tree], states: States) -> Bool {
   0 <= states < branches.size and {
-    branch = branches.key_at(states)
-    span = branches.value_at(states)
+    (branch, span) = branches[states]
     tree = tree_of(trees, states)
     others = tree_of(trees, branch.others)
     no_states < branch.inner < states
