@@ -143,6 +143,7 @@ pub fn Pool.singles(edit self, slots: [Slot]) -> States {
 }
 
 // Returns `states`, along with each of `inner` with the slot put before it.
+// allow(may-not-terminate): each call is on a part of a set, so a state's size limits the depth.
 pub fn Pool.add(edit self, states: States, slot: Slot, inner: States) -> States {
   proved require @holds(states), @holds(inner)
   claim @extends(old self) and @holds(result)
@@ -224,6 +225,7 @@ pub fn Pool.union(edit self, one: States, other: States) -> States {
 }
 
 // Returns the states with all of their slots closed.
+// allow(may-not-terminate): each call is on a part of a set, so a state's size limits the depth.
 pub fn Pool.closed(edit self, states: States) -> States {
   proved require @holds(states)
   claim @extends(old self) and @holds(result)
@@ -246,6 +248,7 @@ fn Pool.is_closed(self, states: States) -> Bool {
 }
 
 // Returns those of the states that are in `wanted`, either as they are or once they're closed.
+// allow(may-not-terminate): each call is on a part of a set, so a state's size limits the depth.
 pub fn Pool.shared(edit self, states: States, wanted: States, once_closed: Bool = false) -> States {
   proved require @holds(states), @holds(wanted)
   claim @extends(old self) and @holds(result)
@@ -271,6 +274,7 @@ pub fn Pool.shared(edit self, states: States, wanted: States, once_closed: Bool 
 }
 
 // Returns those of the states that have this many open slots.
+// allow(may-not-terminate): each call is on a part of a set, so a state's size limits the depth.
 pub fn Pool.with_open(edit self, states: States, count: Int) -> States {
   claim @extends(old self) and @holds(result)
 

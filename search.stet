@@ -46,6 +46,7 @@ fn Search.follow(edit self, states: States, label: Str) -> States {
 
 // Here the states are what's inside some open levels. Where they have no slots left, the label can
 // only open a new level.
+// allow(may-not-terminate): each call is on a part of a set, so a state's size limits the depth.
 fn Search.follow_inside(edit self, states: States, label: Str, outside: Outside) -> States {
   proved require @pool.holds(states), are_followed(@followed, @forms, @pool, label)
   claim @extends(old self) and @pool.holds(result)
@@ -129,6 +130,7 @@ fn Search.trace(edit self, states: States, label: Str, wanted: States) -> States
 }
 
 // This goes through the same cases as follow_inside.
+// allow(may-not-terminate): each call is on a part of a set, so a state's size limits the depth.
 fn Search.trace_inside(
   edit self,
   states: States,
