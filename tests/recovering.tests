@@ -60,6 +60,22 @@ test "the numbers nearest zero are taken, and then the earliest styles" {
     == ["lower-repeated. counter", "(lower-repeated) counter"]
 }
 
+test "nearness to zero goes by the farthest number, and not by the first" {
+  rising = Style("rising", :alphabetic(["-a", "-b", "c"]))
+  signed = Style("signed", :positional(["c", "b", "a"]))
+  expect numbers_of("-a -b", [rising, signed]) == "1 2"
+  expect numbers_of("-a -b c", [rising, signed]) == "-2 -1 0"
+}
+
+test "an inner level's style settles a tie before the outermost level's punctuation does" {
+  // In this style, "(x)" is either 1 in parentheses, or -1 with one after it.
+  signed = Style("signed", :positional(["o", "x"]), negative: "(")
+  opened = lower_alpha.wrapped("(", "")
+  expect numbers_of("(x)", [signed]) == "-1"
+  expect numbers_of("(x) (x.a", [signed, lower_alpha, opened]) == "-1 -1,1"
+  expect numbers_of("(x) (x.a", [signed, opened, lower_alpha]) == "1 1,1"
+}
+
 test "a document is refused at the first label that nothing fits" {
   expect recovered(
     each("1. (a) (b) (d)", "1. 1.1 2. 1.2", "1. (a) 2. (i)", "I. II. III. IIII.")
