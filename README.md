@@ -1,5 +1,5 @@
 # counters
-A Stet package that writes and reads the counters of lists, such as iv, AA, ††† and 2.b.iii. You can declare your own styles, and ask which styles fit an existing list.
+A Stet package that writes and reads the counters of lists, such as iv, AA, ††† and 2.b.iii. You can declare your own styles, ask which styles fit an existing list, and recover a nested document from its labels.
 
 Add it with `stet add PATH/TO/THIS/FOLDER docs/counters`. demo/main.stet is a longer tour.
 
@@ -77,8 +77,43 @@ A `Level { style, shows }` shows its own `:counter`, which is the default, or it
 
 The guess with the smallest numbers is first, going by the one that's farthest from zero. So "i" is a letter after "h", a numeral before "ii", and by itself a numeral first and a letter second.
 
+## Recovering and renumbering
+`recover(labels, styles = common_styles)` works out how a document is nested. It returns a `layout` with just the levels that are used, and `items`, which each have a `depth`, their `numbers` from the outermost level down, and `is_doubtful`.
+
+```stet
+import docs/counters { recover }
+
+fn main() {
+  found = recover(["1.", "1.1", "(a)", "(b)", "(i)", "(ii)", "1.2"])
+  Console.print("{found.depths()}")  // [0, 1, 2, 2, 3, 3, 1]
+  Console.print("{found.items[5].numbers}")  // [1, 1, 2, 2]
+
+  // Add a clause after (a), and renumber.
+  var depths = found.depths()
+  depths.insert(3, 1)
+  Console.print(found.layout.label_items(depths).join(" "))  // 1. 1.1 (a) 1.2 (a) (i) (ii) 1.3
+}
+```
+
+A nesting *fits* when all of this is true:
+- The first item is outermost, with any number. Each later one continues its predecessor's level or an enclosing one, with the next number, or opens the level just inside its predecessor, at 1.
+- Each depth keeps one form throughout: an offered style, with any punctuation that `guess` recognizes, showing its counter or its path. The outermost shows its counter.
+- Each level's style expresses that level's first number itself. Later numbers may go to its fallback.
+- No two levels that show their own counter would write 1 alike, so "1." never nests under "1.".
+- Every label is reproduced exactly.
+
+If several fit, the first item whose depth differs decides. Continuing a level beats opening one, and continuing a deeper level beats continuing a shallower one. After that, the outermost numbers that stay nearest zero win, and then the order of the styles, level by level from the outermost.
+
+An item is *doubtful* if two nestings that fit the whole document give it different depths, so check those against the text. In "(g) (h) (i)", the last could be a letter or a numeral, and a "(j)" after it would settle that. If the outermost style gives the first label to several numbers, `other_starts` has the others that fit.
+
+`recover` fails with `:empty`, or with `:no_nesting(index)` at the first label where the labels so far have no nesting, which is how to find a slip. Indexes start at 0. If the search for the first label's readings gives up, it fails as `guess` does, with the `ReadError` `:too_many_splits`.
+
+**Limits.** Missing items, skipped levels and depths that change form aren't recovered. So "1. 3.", "1. 1.1.1" and "1. (a) 2. (i)" are each refused at their last label.
+
+Time and memory grow with the number of labels times their depth, and not with the number of nestings that fit. In the default styles, 100,000 labels take about a second for a contract, and about five if they're 30 levels deep and nearly all doubtful. At 1,000 levels deep they take over 20 seconds and 6 GB. As in an outline, `label_items` keeps a number for each level, even one that's skipped.
+
 ## What's proved
-These hold for every style, number and label. Only symbols that can run together in two ways, in a style or one of its fallbacks, can make a read or a guess give up with `:too_many_splits`.
+These hold for every style, number and label. Only symbols that can run together in two ways, in a style or one of its fallbacks, can make a read, a guess or a recovery give up with `:too_many_splits`.
 
 **Declaring and writing**
 - A declaration is accepted exactly when it's valid, and the style has the symbols, weights, range, sign and limits that were declared.
@@ -104,7 +139,17 @@ These hold for every style, number and label. Only symbols that can run together
 - A consecutive one is found with all of its own numbers. With gaps, the later numbers are no higher than they were, if the style itself wrote the first.
 - The guesses are in order of how far their numbers get from zero.
 
-No index or sum in the package is out of range, apart from a count of a document's items that passes the largest Int. That one is checked at run time. Reading gets its strictness by writing each candidate number again, so that's checked on every call as well.
+**Layouts**
+- A layout is accepted exactly when it has a level, and has the levels and the start that were declared.
+- Each item gets its counter or its path, in its own level's wrapping. Its numbers count from the start, through skipped levels and those beyond the last.
+- A document is refused exactly when a count would pass the largest Int, and at the first such item.
+
+**Recovery**
+- If any nesting fits, the document isn't refused, unless a search gives up. If it's refused at a label, no nesting fits the labels up to and including that one. It's called `:empty` exactly when it is.
+- There's an item for each label, and one that isn't doubtful has the same depth in every nesting that fits.
+- Labelling the recovered depths with the recovered layout gives back every label. That's checked on every call, which would panic sooner than return anything else.
+
+No index or sum in the package is out of range, apart from an outline's count of items that passes the largest Int. That one is checked at run time, as are a few facts that recovery relies on, such as that its search leaves it a nesting to choose. Reading gets its strictness by writing each candidate number again, so that's checked on every call as well.
 
 ## What's only tested
 - That the four systems count as those of CSS do. The step that picks each symbol is proved, but whole labels are only compared with a plain model that was written here, and the Roman numerals with a table.
@@ -114,4 +159,6 @@ No index or sum in the package is out of range, apart from a count of a document
 - How long calls take: that a high `max_symbols` doesn't make one build a huge label that it neither takes nor returns, and that `guess` doesn't search a label again for each reading of another.
 - Which punctuation `guess` recognizes, the order of guesses that tie, which later numbers it picks for a list with gaps that starts in the fallback, and that it gives only one guess for each style, punctuation and first number. Generated lists are compared with a model that tries every numbering.
 - Which level's failure a multilevel label gets if several would fail, and the numbers that its `:ambiguous` lists.
-- That `label_items` counts correctly.
+- That an outline's `label_items` counts correctly.
+- The rest of recovery: that the nesting it returns keeps to the other rules of fitting, is the preferred one and has no unused levels; the items' `numbers` and `other_starts`; that a doubtful item really has two depths; that a refusal isn't later than it should be; and that it never panics. Generated documents are compared with a model that lists every nesting.
+- How long recovery takes, by a script that runs documents of 100,000 labels.

@@ -1,6 +1,7 @@
-// A tour of the package: it writes, reads, nests and guesses some counters.
+// A tour of the package: it writes, reads, nests and guesses some counters, and renumbers a
+// contract.
 
-import counters { Outline, Range, Style, each_char, guess }
+import counters { Outline, Range, Style, each_char, guess, recover }
 
 fn show_first_labels(style: Style) {
   labels = [1, 2, 3, 4, 9, 14, 28, 4000].map(number => style.write(number))
@@ -19,6 +20,14 @@ fn show_reading(style: Style, label: Str) {
 fn show_guesses(labels: [Str]) {
   fits = guess(labels).map(found => "{found.style.name} from {found.numbers[0]}")
   Console.print("{labels.join(" ")} could be {fits.join(", or ")}")
+}
+
+// Adds a clause after the third item, and renumbers the rest.
+fn show_renumbering(labels: [Str]) {
+  found = recover(labels)
+  var depths = found.depths()
+  depths.insert(3, 1)
+  Console.print("{labels.join(" ")} becomes {found.layout.label_items(depths).join(" ")}")
 }
 
 fn main() {
@@ -47,4 +56,7 @@ fn main() {
   show_guesses(["i"])
   show_guesses(["i.", "ii."])
   show_guesses(["(i)", "(j)"])
+
+  Console.print("")
+  show_renumbering(["1.", "1.1", "(a)", "(b)", "(i)", "(ii)", "1.2"])
 }

@@ -11,6 +11,7 @@ test "the tour writes, reads, nests and guesses" {
     "MCMXCIV is 1994",
     "1  2  2.a  2.b  2.b.i  2.b.ii  2.b.iii  3",
     "i. ii. could be lower-roman from 1",
+    "1. 1.1 (a) (b) (i) (ii) 1.2 becomes 1. 1.1 (a) 1.2 (a) (i) (ii) 1.3",
   ] {
     expect printed.lines().has(line)
   }

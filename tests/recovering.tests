@@ -87,6 +87,10 @@ test "a document is refused at the first label that nothing fits" {
   expect recovered("") fails :empty
 }
 
+test "missing items and skipped levels aren't recovered" {
+  expect recovered(each("1. 3.", "1. 1.1.1")) fails :no_nesting(1)
+}
+
 test "a recovered layout renumbers an edited document" {
   styles = common_styles + [upper_roman.wrapped("Part ", "")]
   found = recover(["Part IV", "IV.1", "(a)", "IV.2", "Part V"], styles)
