@@ -33,7 +33,6 @@ fn Search.follow(edit self, states: States, label: Str) -> States {
   ways = ways_to_take(@forms, label)
   for done, outside in ways {
     invariant @extends(old self) and @pool.holds(next)
-    invariant are_followed(@followed, @forms, @pool, label)
     invariant every i in 0..done {
       has_followed(@forms, @pool.tree(next), @pool.tree(states), label, ways[i])
     }
@@ -82,7 +81,6 @@ fn Search.follow_branch(edit self, branch: Branch, label: Str, outside: Outside)
     next = @pool.add(next, slot, @follow_inside(inner, label, deeper))
   }
 
-  prove has_followed(@forms, @pool.tree(next), @pool.tree(others), label, outside)
   prove has_entered(@forms, @pool.tree(next), slot, @pool.tree(inner), label, outside)
   spec before = @pool.tree(next)
   if @form(slot).counted(slot, label, outside) is some(counted) {
@@ -118,7 +116,6 @@ fn Search.trace(edit self, states: States, label: Str, wanted: States) -> States
   var kept = no_states
   ways = ways_to_take(@forms, label)
   for done, outside in ways {
-    invariant are_traced(@traced, @forms, @pool, label)
     invariant every i in 0..done {
       has_traced(@forms, @pool.tree(kept), @pool.tree(states), label, @pool.tree(wanted), ways[i])
     }

@@ -139,6 +139,7 @@ proof fn label_leads_on(
   next = slot_at(forms, layout, after, depth)
   form = forms[slot.form]
   if depth == after.size - 1 {
+    // The label is this level's next one, and the levels inside it close.
     own_level_counts(form, layout, after, used, slot, next, label, outside)
     inner_levels_close(forms, layout, before, after, used, depth + 1)
   } else {
