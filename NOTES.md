@@ -30,7 +30,6 @@
 - A list that counts down, or repeats a number, gets no guesses.
 - In `label_items`, a level that's skipped counts as having had its first item.
 - An outline writes no numbers as "", which it doesn't read back.
-- A layout counts as an outline does, but its outermost level begins at its `start`, even if the document skips that level. It refuses a count past the largest Int.
-- A position in a refusal is an index into the list that was given, so it starts at 0.
+- If a document's first item skips a layout's outermost level, that level counts as having had the item numbered `start`.
 - Recovery only searches for the readings of the first label, as a consecutive guess does. So no later label can make it give up.
 - If nestings tie on their depths, their distance from zero and all of their styles, the outermost level takes the punctuation that guessing tries first, and then the lower start.
