@@ -1,17 +1,19 @@
 # Notes
 ## Open questions
-- **What should recovery do with a first label that two numbers of one style share?** It's asked to take the numbers nearest zero, but rule 4 says that I'm told. So it takes the nearest, and lists the others that fit in `other_starts`. The alternative is to fail with `:ambiguous`, which would break rule 8. No ready-made style has such a label.
+None.
 
 ## Rules that must always hold
 1. Every integer gets a label. A number that my style can't express is written by its fallback, and no other number is.
 2. Within a reversible style's range, every number reads back as itself. The one exception is that a search may give up at its limit, with `:too_many_splits`. It never gives a wrong number.
-3. A label is only read as a number that the style writes in exactly that way, so "IIII" and "007" are refused.
-4. If two numbers in the range share a label, I'm told, and never handed just one of them.
+3. A label is only read as a number that the style writes in exactly that way, so "IIII" is refused. So is "007" in plain decimal, and "7" in decimal that's padded to three digits.
+4. If two numbers in the range share a label, I'm told, and never handed just one of them. For a document's first label, recovery takes the start nearest zero, and lists the others that fit in `other_starts`.
 5. A style is suggested for my list only if it reproduces every label.
 6. A multilevel label is never cut in the wrong place: each level reads back as it would alone, or the label is refused.
 7. Labelling the recovered depths with the recovered layout gives back every one of my labels exactly.
 8. If any nesting fits, my document isn't refused, unless a search gives up.
 9. An item that isn't marked doubtful has the same depth in every nesting that fits.
+10. A padded counter is the plain one with just enough fill to reach the width, and nothing is ever cut off.
+11. Styles that have no padding answer exactly as they did before there was padding.
 
 ## Other rules
 - A style is reversible if no two numbers of its range share a label. Other styles can still be declared and written, and reading a shared label fails with the numbers that share it.
@@ -33,3 +35,11 @@
 - If a document's first item skips a layout's outermost level, that level counts as having had the item numbered `start`.
 - Recovery only searches for the readings of the first label, as a consecutive guess does. So no later label can make it give up.
 - If nestings tie on their depths, their distance from zero and all of their styles, the outermost level takes the punctuation that guessing tries first, and then the lower start.
+- A width is from 1 to 1,000, and a fill is any one Unicode code point. Any other is refused, with a reason.
+- A negative sign counts toward the width, and stays in front of the fill. Wrapping doesn't count, and goes round the padded counter, whichever was given first.
+- Padding a padded style replaces its padding.
+- Padding doesn't change which numbers a style can express. A number that goes to the fallback has the fallback's own padding, if it has any, and in a path each counter has its own level's.
+- A fill may be one of the style's symbols, or its sign. If two numbers then share a label, rule 4 applies.
+- In an outline, a fill counts as a character that could be in a counter, so it can't mark the end of that level. A width of 1 never adds fill, so it's the same as no padding.
+- A padded style keeps its name.
+- If both the width and the fill are wrong, the refusal is about the width.
