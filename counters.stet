@@ -15,6 +15,7 @@ part guessing
 part laws
 part layout
 part outline
+part padding
 part presets
 part proofs/nesting
 part proofs/outline
@@ -44,5 +45,11 @@ pub fn Range.has(self, number: Int) -> Bool {
 }
 
 // How one style in a chain of fallbacks writes numbers.
-type Tier { notation: Notation, range: Range, negative: Symbol, max_symbols: Int, max_splits: Size }
-  where range.from <= range.to
+type Tier {
+  notation: Notation,
+  range: Range,
+  negative: Symbol,
+  max_symbols: Int,
+  max_splits: Size,
+  padding: Padding? = none,
+} where range.from <= range.to

@@ -23,6 +23,8 @@ pub type StyleError =
   | empty_negative_sign
   | no_room_for_symbols
   | no_levels
+  | width_out_of_range(Int)
+  | fill_not_one_character(Text)
 
 StyleError is Shown {
   fn text(self) -> Text {
@@ -36,6 +38,8 @@ StyleError is Shown {
       :empty_negative_sign => "the negative sign is empty"
       :no_room_for_symbols => "max_symbols has to be at least 1"
       :no_levels => "an outline needs at least one level"
+      :width_out_of_range(width) => "the width {width} isn't from 1 to {max_width}"
+      :fill_not_one_character(fill) => "the fill \"{fill}\" isn't one character"
     }
   }
 }
@@ -94,6 +98,7 @@ pub fn Style.new(
     result.own.negative == negative
       and result.own.max_symbols == max_symbols
       and result.own.max_splits == max_splits
+      and result.own.padding is none
   }
 
   declared = system.notation()

@@ -70,6 +70,10 @@ fn Tier.write(self, number: Int) -> Text? {
 
   if not @range.has(number) { return none }
   spelling = try @notation.spell(magnitude(number), @max_symbols)
+  if @padding is some(padding) {
+    return padding.apply(if number < 0 { @negative } else { "" }, spelling)
+  }
+
   if number < 0 { @negative + spelling } else { spelling }
 }
 
@@ -100,6 +104,19 @@ spec fn Tier.expresses(self, number: Int) -> Bool {
 }
 
 spec fn Tier.label_of(self, number: Int) -> [u8] {
+  @sign_of(number) + @fill_of(number) + @spelling_of(number)
+}
+
+spec fn Tier.sign_of(self, number: Int) -> [u8] {
+  if number < 0 { @negative } else { [] }
+}
+
+spec fn Tier.fill_of(self, number: Int) -> [u8] {
+  padding = @padding else return []
+  padding.fill_for(@sign_of(number) + @spelling_of(number))
+}
+
+spec fn Tier.spelling_of(self, number: Int) -> [u8] {
   size = u64.of(number.abs()) else return []
-  if number < 0 { @negative + @notation.spelling_of(size) } else { @notation.spelling_of(size) }
+  @notation.spelling_of(size)
 }

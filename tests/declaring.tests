@@ -46,6 +46,8 @@ test "each refusal says what's wrong" {
     :empty_negative_sign,
     :no_room_for_symbols,
     :no_levels,
+    :width_out_of_range(0),
+    :fill_not_one_character("00"),
   ]
   expect problems.map(problem => "{problem}") == [
     "a symbol is empty",
@@ -56,5 +58,7 @@ test "each refusal says what's wrong" {
     "the negative sign is empty",
     "max_symbols has to be at least 1",
     "an outline needs at least one level",
+    "the width 0 isn't from 1 to 1000",
+    "the fill \"00\" isn't one character",
   ]
 }

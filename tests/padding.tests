@@ -1,0 +1,72 @@
+import counters {
+  Layout, Level, Outline, Range, Style, decimal, lower_alpha, lower_greek, lower_roman,
+}
+
+fn labels(style: Style, numbers: [Int]) -> Text { numbers.map(n => style.write(n)).join(" ") }
+
+fn two_digit() -> Style { decimal.padded(2, "0") }
+
+fn three_letters() -> Style {
+  Style("abc", :alphabetic(["a", "b", "c"]), Range { from: 1, to: 3 }, two_digit())
+}
+
+test "a short counter is filled out after its sign, and a long one is written whole" {
+  expect labels(decimal.padded(3, "0"), [0, 7, 42, 999, 1000, -7, -42])
+    == "000 007 042 999 1000 -07 -42"
+}
+
+test "the width is in code points, and not in bytes or symbols" {
+  expect labels(lower_greek.padded(3, "·"), [1, 25]) == "··α ·αα"
+
+  accented = Style("s", :positional(["o", "e\u{301}"]), negative: "−−").padded(5, "😀")
+  expect labels(accented, [0, 1, -1]) == "😀😀😀😀o 😀😀😀e\u{301} −−😀e\u{301}"
+}
+
+test "wrapping goes round the padded counter, whichever was given first" {
+  expect lower_roman.padded(4, "_").wrapped("(", ")").write(4) == "(__iv)"
+  expect lower_roman.wrapped("(", ")").padded(4, "_").write(4) == "(__iv)"
+}
+
+test "padding a style again replaces its padding" {
+  style = lower_roman.padded(4, "_").wrapped("(", ")")
+  expect style.padded(3, "~").write(4) == "(~iv)"
+  expect style.padded(1, "~").write(1) == "(i)"
+}
+
+test "a number that goes to the fallback has the fallback's padding, if it has any" {
+  expect labels(lower_roman.padded(4, "_"), [4, 8, 18, 0]) == "__iv viii xviii 0"
+  expect labels(three_letters(), [3, 4, 10]) == "c 04 10"
+  expect labels(three_letters().padded(3, "_"), [3, 4, 10]) == "__c 04 10"
+}
+
+test "fill doesn't count toward max_symbols" {
+  stars = Style("stars", :symbolic(["*"]), max_symbols: 2).padded(4, "_")
+  expect labels(stars, [1, 2, 3]) == "___* __** 3"
+  expect stars.can_express(2) and not stars.can_express(3)
+}
+
+test "a width is from 1 to 1,000, and a fill is one code point" {
+  for width in [0, 1001, -1, Int.min_value(), Int.max_value()] {
+    expect decimal.padded(width, "0") fails :width_out_of_range(given) and given == width
+  }
+
+  for fill in ["", "00", "e\u{301}"] {
+    expect decimal.padded(2, fill) fails :fill_not_one_character(given) and given == fill
+  }
+
+  expect decimal.padded(0, "") fails :width_out_of_range(0)
+  expect decimal.padded(1000, "0").write(7) == "0".repeat(999) + "7"
+}
+
+test "in a path, each counter keeps its own level's padding" {
+  outline = Outline([decimal, two_digit()])
+  expect outline.write([2, 5]) == "2.05" and outline.write([12, 105]) == "12.105"
+
+  layout = Layout([
+    Level { style: decimal.padded(3, " ").wrapped("", ".") },
+    Level { style: lower_alpha, shows: :path },
+    Level { style: two_digit().wrapped("[", "]"), shows: :path },
+  ])
+
+  expect layout.label_items([0, 1, 2]) == ["  1.", "  1.a", "[  1.a.01]"]
+}
