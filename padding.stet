@@ -38,6 +38,20 @@ fn Padding.apply(self, sign: Str, spelling: Str) -> Text {
   sign + @fill.repeat(@width - sign.char_count() - spelling.char_count()) + spelling
 }
 
+// Counts the bytes that start a character. Labels are read as bytes, which have no method for that.
+fn char_count(text: [u8]) -> Int {
+  claim result == text.char_count()
+
+  var count = 0
+  for done, byte in text {
+    invariant count == text[..done].char_count()
+
+    if not (128 <= byte < 192) { count += 1 }
+  }
+
+  count
+}
+
 // The claims are written in terms of these definitions, which are never compiled.
 
 spec fn Padding.fill_for(self, plain: [u8]) -> [u8] {

@@ -243,10 +243,43 @@ fn Tier.candidates(self, text: [u8]) -> List<Int> fails ReadError {
   claim if fails { fails :too_many_splits and @has_shared_spelling() }
 
   var numbers = List<Int>()
-  if @range.to >= 0 { numbers = @find(text, 1, magnitude(@range.to)) }
+  if @range.to >= 0 { numbers = @find_after_fill(text, 1, magnitude(@range.to)) }
 
   if @range.from < 0 and text.strip_prefix(@negative) is some(unsigned) {
-    numbers.extend(@find(unsigned, -1, magnitude(@range.from)))
+    numbers.extend(@find_after_fill(unsigned, -1, magnitude(@range.from)))
+  }
+
+  numbers
+}
+
+// Returns the numbers of one sign whose magnitudes are spelled as the text, after any fill. The
+// fill may also be a symbol, or the start of one, so this tries each place where it could end.
+fn Tier.find_after_fill(self, text: [u8], sign: Int, largest: u64) -> List<Int> fails ReadError {
+  proved require sign == 1 or sign == -1, largest <= @largest_magnitude()
+  claim if succeeds {
+    every number: Int {
+      if 0 <= number * sign <= largest
+          and @expresses(number)
+          and @fill_of(number) + @spelling_of(number) == text {
+        result.has(number)
+      }
+    }
+  }
+
+  claim if fails { fails :too_many_splits and @has_shared_spelling() }
+
+  var numbers = @find(text, sign, largest)
+  padding = @padding else return numbers
+
+  // A counter that's longer than the width has no fill, so a huge one is only searched once.
+  if char_count(text) > padding.width { return numbers }
+
+  var rest = text
+  while rest.strip_prefix(padding.fill) is some(shorter) {
+    decreases rest.size
+
+    numbers.extend(@find(shorter, sign, largest))
+    rest = shorter
   }
 
   numbers

@@ -70,3 +70,50 @@ test "in a path, each counter keeps its own level's padding" {
 
   expect layout.label_items([0, 1, 2]) == ["  1.", "  1.a", "[  1.a.01]"]
 }
+
+test "a padded counter reads back" {
+  three_digit = decimal.padded(3, "0")
+  expect ["007", "1000", "-07", "000"].map(label => three_digit.read(label)) == [7, 1000, -7, 0]
+  expect lower_roman.padded(4, "_").wrapped("(", ")").read("(__iv)") == 4
+  expect lower_roman.wrapped("(", ")").padded(4, "_").read("(__iv)") == 4
+  expect ["··α", "·αα"].map(label => lower_greek.padded(3, "·").read(label)) == [1, 25]
+  expect three_letters().read("04") == 4
+  expect decimal.padded(1000, "0").read("0".repeat(999) + "7") == 7
+}
+
+type Width = Int where 1 <= it <= 1000
+
+test "any number reads back from a common style whose fill isn't one of its symbols" (
+  number: Int,
+  width: Width,
+) {
+  for plain in counters.common_styles {
+    style = plain.padded(width, "·")
+    for n in [number, number % 4000, Int.min_value()] { expect style.read(style.write(n)) == n }
+  }
+}
+
+test "too much fill, too little, or fill in the wrong place is refused" {
+  label = each("7", "07", "0007", "01000", "-7", "-007", "0-7", "-00", "00", "", "  7")
+  expect decimal.padded(3, "0").read(label) fails :not_a_label
+  expect lower_roman.padded(4, "_").read(each("iv", "____", "iv__", "___0")) fails :not_a_label
+  expect three_letters().read(each("4", "03", "0c")) fails :not_a_label
+}
+
+test "a fill that's also a symbol or the sign can make a label ambiguous" {
+  letters = lower_alpha.padded(3, "a")
+  expect letters.read("aab") fails :ambiguous([2, 28, 704])
+  expect letters.read("bab") == 1380
+  expect lower_roman.padded(2, "i").read("iv") fails :ambiguous([4, 5])
+  expect decimal.padded(3, "-").read("--7") fails :ambiguous([-7, 7])
+}
+
+test "a symbol that starts with the fill keeps its start" {
+  expect Style("s", :alphabetic(["_a", "__b"])).padded(4, "_").read("___b") == 2
+  expect Style("s", :additive([(0, "00"), (1, "I")])).padded(3, "0").read("000") == 0
+}
+
+test "a huge label isn't searched again for each character that looks like fill" {
+  tally = Style("tally", :symbolic(["|"]), max_symbols: Int.max_value()).padded(1000, "|")
+  expect tally.read("|".repeat(200_000)) == 200_000
+}
