@@ -159,12 +159,14 @@ fn Outline.end_mark(self, depth: Size) -> Text? {
 }
 
 // Whether a character could be in one of this tier's counters, other than at the start of its sign.
+// A width of 1 never adds any fill.
 fn Tier.may_continue_with(self, char: Str) -> Bool {
   claim result == @may_contain(char)
 
   @negative.bytes[1..].contains(char)
     or @notation.symbols.any(symbol => symbol.contains(char))
     or (@notation.zero is some(symbol) and symbol.contains(char))
+    or (@padding is some(padding) and padding.width > 1 and padding.fill.contains(char))
 }
 
 // Labels the items of a document, given how deep each is nested. The outermost depth is 0. A level
@@ -238,7 +240,9 @@ spec fn Style.may_contain(self, char: [u8]) -> Bool {
 }
 
 spec fn Tier.may_contain(self, char: [u8]) -> Bool {
-  @negative.bytes[1..].contains(char) or @notation.has_symbol_with(char)
+  @negative.bytes[1..].contains(char)
+    or @notation.has_symbol_with(char)
+    or (@padding is some(padding) and padding.width > 1 and padding.fill.bytes.contains(char))
 }
 
 spec fn first_char(text: [u8]) -> [u8] {

@@ -117,3 +117,22 @@ test "a huge label isn't searched again for each character that looks like fill"
   tally = Style("tally", :symbolic(["|"]), max_symbols: Int.max_value()).padded(1000, "|")
   expect tally.read("|".repeat(200_000)) == 200_000
 }
+
+test "an outline reads padded levels back" {
+  outline = Outline([decimal, two_digit()])
+  expect outline.read("2.05") == [2, 5] and outline.read("12.105") == [12, 105]
+  expect outline.read(each("2.5", "02.05", "2.005")) fails :not_a_label
+  expect Outline([decimal.padded(3, " ")], separator: "-").read("- 1-  2") == [-1, 2]
+}
+
+test "a level's fill can't mark its end, since the label could be cut inside the fill" {
+  dotted = decimal.padded(3, ".")
+  stars = Style("stars", :symbolic(["*"]), fallback: dotted)
+  for style in [dotted, stars] {
+    outline = Outline([decimal, style])
+    expect outline.read(outline.write([1, 0, 2])) fails :levels_run_together(1)
+  }
+
+  expect Outline([dotted.wrapped("", ")")]).read("..1)...2)") == [1, 2]
+  expect Outline([dotted.padded(1, ".")]).read("1.2") == [1, 2]
+}
