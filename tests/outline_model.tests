@@ -22,6 +22,7 @@ fn runs_together(chain: [Model], following: Str) -> Bool {
   mark.is_digit() or chain.any(model => {
     model.sign.char_list()[1..].has(mark)
       or model.symbols.any(symbol => symbol.char_list().has(mark))
+      or (model.padding is some((width, fill)) and width > 1 and fill == "{mark}")
   })
 }
 

@@ -10,13 +10,18 @@ pub type Bound = Int where -40 <= it <= 40
 // The symbols overlap each other, the signs and the decimal digits, so that labels often collide.
 pub const pool: List<Text> = ["a", "b", "ab", "aa", "1", "0", "-", "†"]
 
-// `terms` has a position in the pool and a weight for each symbol.
+// These are also symbols, signs, digits and punctuation. ‡ starts with the same two bytes as †.
+const fills: List<Text> = ["0", "a", "b", "1", "-", "†", "‡", "."]
+
+// `terms` has a position in the pool and a weight for each symbol. `padding` has one less than the
+// width, and a position in the fills.
 pub data Draft {
   kind: Kind,
   terms: [(Small, Small); 4],
   ends: (Bound, Bound),
   sign: Small,
   room: Small,
+  padding: (Small, Small)?,
 }
 
 pub data Model {
@@ -26,6 +31,7 @@ pub data Model {
   range: Range,
   sign: Text,
   max_symbols: Int,
+  padding: (Int, Text)? = none,
 }
 
 pub fn model_of(draft: Draft) -> Model {
@@ -46,6 +52,7 @@ pub fn model_of(draft: Draft) -> Model {
     range: Range { from: min(one, other), to: max(one, other) },
     sign: pool[draft.sign],
     max_symbols: draft.room + 1,
+    padding: draft.padding.map(((extra, pick)) => (extra + 1, fills[pick])),
   }
 }
 
@@ -59,7 +66,9 @@ pub fn declare_chain(name: Str, chain: [Model]) -> Style {
     :additive => :additive(terms_of(model))
   }
 
-  Style(name, system, model.range, fallback, model.sign, model.max_symbols)
+  style = Style(name, system, model.range, fallback, model.sign, model.max_symbols)
+  (width, fill) = model.padding else return style
+  style.padded(width, fill)
 }
 
 fn terms_of(model: Model) -> List<(Int, Text)> {
@@ -109,7 +118,13 @@ pub fn plain_expresses(model: Model, number: Int) -> Bool {
 pub fn plain_write(chain: [Model], number: Int) -> Text {
   [model, ..] = chain else return "{number}"
   if not plain_expresses(model, number) { return plain_write(chain[1..], number) }
-  (if number < 0 { model.sign } else { "" }) + symbols_for(model, number.abs()).join("")
+  sign = if number < 0 { model.sign } else { "" }
+  var symbols = symbols_for(model, number.abs()).join("")
+  if model.padding is some((width, fill)) {
+    while (sign + symbols).char_list().size < width { symbols = fill + symbols }
+  }
+
+  sign + symbols
 }
 
 // The numbers from -45 to 45 that get each label. Any other number is written in decimal.
