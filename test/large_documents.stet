@@ -1,6 +1,8 @@
-// Recovers documents of 100,000 labels in the default styles, and fails if one is slow or wrong.
+// Recovers documents of 100,000 labels, and fails if one is slow or wrong.
 
-import counters { Layout, Level, RecoveryError, decimal, lower_alpha, recover, upper_alpha }
+import counters {
+  Layout, Level, RecoveryError, Style, common_styles, decimal, lower_alpha, recover, upper_alpha,
+}
 
 const size = 100_000
 
@@ -16,7 +18,13 @@ const punctuation: List<(Text, Text)> = [
   ("[", "]"),
 ]
 
-data Document { name: Text, levels: List<Level>, depths: List<Size>, is_doubtful: List<Bool> }
+data Document {
+  name: Text,
+  levels: List<Level>,
+  depths: List<Size>,
+  is_doubtful: List<Bool>,
+  styles: List<Style> = common_styles,
+}
 
 data Wrong { document: Text, problem: Text }
 
@@ -91,6 +99,18 @@ fn long_closed_levels() -> Document {
   }
 }
 
+// Sections that each have nine numbers under them, all padded to the largest width.
+fn widest_padding() -> Document {
+  wide = decimal.padded(1000, "0")
+  Document {
+    ..sections(),
+    name: "widest padding",
+    levels: [Level { style: wide.wrapped("", ".") }, Level { style: wide, shows: :path }],
+    is_doubtful: List.filled(size, false),
+    styles: common_styles + [wide],
+  }
+}
+
 fn Document.require_that(self, holds: Bool, problem: Str) {
   if not holds { fail Wrong { document: @name, problem } }
 }
@@ -104,7 +124,7 @@ fn Document.check_time(self, began: MonotonicTime, outcome: Str) {
 fn Document.check_recovery(self) {
   labels = Layout(@levels).label_items(@depths)
   began = Clock.monotonic()
-  found = recover(labels)
+  found = recover(labels, @styles)
   @check_time(began, "recovered")
 
   @require_that(found.depths() == @depths, "the depths are wrong")
@@ -115,7 +135,7 @@ fn Document.check_recovery(self) {
 fn Document.check_refusal(self) {
   labels = Layout(@levels).label_items(@depths) + ["(k)"]
   began = Clock.monotonic()
-  _ = recover(labels) catch RecoveryError.no_nesting(index) {
+  _ = recover(labels, @styles) catch RecoveryError.no_nesting(index) {
     @check_time(began, "refused")
     return @require_that(index == size, "it was refused at index {index}")
   }
@@ -124,7 +144,13 @@ fn Document.check_refusal(self) {
 }
 
 fn main() {
-  for document in [sections(), multiplied_doubts(), deep_paths(), long_closed_levels()] {
+  for document in [
+    sections(),
+    multiplied_doubts(),
+    deep_paths(),
+    long_closed_levels(),
+    widest_padding(),
+  ] {
     document.check_recovery()
     document.check_refusal()
   }

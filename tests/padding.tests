@@ -1,5 +1,6 @@
 import counters {
-  Layout, Level, Outline, Range, Style, decimal, lower_alpha, lower_greek, lower_roman,
+  Layout, Level, Outline, Range, Style, common_styles, decimal, guess, recover, lower_alpha,
+  lower_greek, lower_roman,
 }
 
 fn labels(style: Style, numbers: [Int]) -> Text { numbers.map(n => style.write(n)).join(" ") }
@@ -87,7 +88,7 @@ test "any number reads back from a common style whose fill isn't one of its symb
   number: Int,
   width: Width,
 ) {
-  for plain in counters.common_styles {
+  for plain in common_styles {
     style = plain.padded(width, "·")
     for n in [number, number % 4000, Int.min_value()] { expect style.read(style.write(n)) == n }
   }
@@ -135,4 +136,27 @@ test "a level's fill can't mark its end, since the label could be cut inside the
 
   expect Outline([dotted.wrapped("", ")")]).read("..1)...2)") == [1, 2]
   expect Outline([dotted.padded(1, ".")]).read("1.2") == [1, 2]
+}
+
+test "a padded style is guessed only if it's offered" {
+  list = ["[0009]", "[0010]", "[0011]"]
+  [found] = guess(list, [decimal.padded(4, "0")]) else panic("one style fits")
+  expect found.numbers == [9, 10, 11] and found.style.name == "decimal"
+  expect found.style.prefix == "[" and found.style.suffix == "]"
+  expect found.style.write(12) == "[0012]"
+  expect guess(list).is_empty()
+}
+
+test "a contract with padded sections is recovered and renumbered" {
+  contract = ["1.", "1.01", "1.02", "(a)", "2.", "2.01"]
+  found = recover(contract, common_styles + [two_digit()])
+  expect found.depths() == [0, 1, 1, 2, 0, 1] and not found.items.any(item => item.is_doubtful)
+  expect found.layout.label_items([0, 1, 1, 1, 2, 0, 1]).join(" ")
+    == "1. 1.01 1.02 1.03 (a) 2. 2.01"
+  expect recover(contract) fails :no_nesting(1)
+}
+
+test "recovery lists the other starts that a fill makes possible" {
+  found = recover(["aab", "aac"], [lower_alpha.padded(3, "a")])
+  expect found.layout.start == 2 and found.other_starts == [28, 704]
 }

@@ -220,3 +220,15 @@ test "so is one in styles that are easily mistaken for each other" (picks: Picks
   near_zero = Draft { ..draft, start: draft.start % 4 }
   _ = model_of(styles).check_document(near_zero.labels(styles, [0, 1, 0, 4], longest_run: 2))
 }
+
+// The fills are also symbols, dots and punctuation. Each style is offered with and without padding.
+test "and so is one in padded styles" (paddings: [(Pick, Pick, Pick); 2], draft: Draft) {
+  all = awkward_styles()
+  fills = counters.each_char("a0.(")
+  styles = paddings.flat_map(((pick, width, fill)) => {
+    [all[pick].padded(2 + width % 3, fills[fill % fills.size]), all[pick]]
+  })
+
+  near_zero = Draft { ..draft, start: draft.start % 4 }
+  _ = model_of(styles).check_document(near_zero.labels(styles, [0, 1, 0, 4], longest_run: 2))
+}
