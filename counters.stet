@@ -19,6 +19,7 @@ part padding
 part presets
 part proofs/nesting
 part proofs/outline
+part proofs/padding
 part proofs/search
 part reading
 part recovering

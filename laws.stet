@@ -120,3 +120,67 @@ pub proof fn level_reads_as_it_would_alone(outline: Outline, numbers: [Int], dep
       and if style.read(style.write(numbers[depth])) returns alone { read_back[depth] == alone }
   }
 }
+
+// A padded counter is the plain one with just enough fill after its sign to reach the width, and
+// nothing is cut off. What goes to the fallback is written as it was.
+pub proof fn padding_only_adds_fill(plain: Style, width: Int, fill: Str, number: Int) {
+  require plain.own.padding is none
+
+  spec counter = plain.bare_label_of(number)
+  spec sign_size = if number < 0 { plain.own.negative.size } else { 0 }
+  spec missing = max(width - counter.char_count(), 0)
+  claim if plain.padded(width, fill) returns padded {
+    padded.can_express(number) == plain.can_express(number)
+      and if plain.can_express(number) {
+        padded.write(number)
+          == plain.prefix
+            + counter[..sign_size]
+            + fill.bytes.repeat(missing)
+            + counter[sign_size..]
+            + plain.suffix
+      } else {
+        padded.write(number) == plain.write(number)
+      }
+  }
+}
+
+// So a padded style's own counters line up, apart from those that were already too long.
+pub proof fn padded_counters_line_up(plain: Style, width: Int, fill: Str, number: Int) {
+  require plain.own.padding is none, plain.own.expresses(number)
+
+  claim if plain.padded(width, fill) returns padded {
+    padded.bare_label_of(number).char_count()
+      == max(width, plain.bare_label_of(number).char_count())
+  }
+
+  if plain.padded(width, fill) returns padded { fill_reaches_width(padded.own, number) }
+}
+
+// Only the last padding counts, and it doesn't matter whether wrapping comes before or after it.
+pub proof fn padding_is_replaced(style: Style, first: (Int, Text), last: (Int, Text)) {
+  claim if style.padded(first.0, first.1) returns once
+      and once.padded(last.0, last.1) returns twice {
+    style.padded(last.0, last.1) == twice
+  }
+}
+
+pub proof fn wrapping_goes_round_padding(
+  style: Style,
+  width: Int,
+  fill: Str,
+  prefix: Str,
+  suffix: Str,
+) {
+  claim if style.padded(width, fill) returns padded {
+    style.wrapped(prefix, suffix).padded(width, fill) == padded.wrapped(prefix, suffix)
+  }
+}
+
+// Without padding, a counter is just its sign and its symbols.
+pub proof fn unpadded_counter_has_no_fill(style: Style, number: Int) {
+  require style.own.padding is none, style.own.expresses(number)
+
+  spec symbols = style.own.notation.spelling_of(u64(number.abs()))
+  claim style.bare_label_of(number)
+    == if number < 0 { style.own.negative + symbols } else { symbols }
+}

@@ -54,6 +54,6 @@ fn char_count(text: [u8]) -> Int {
 
 // The claims are written in terms of these definitions, which are never compiled.
 
-spec fn Padding.fill_for(self, plain: [u8]) -> [u8] {
-  @fill.bytes.repeat(max(@width - plain.char_count(), 0))
-}
+spec fn Padding.fill_for(self, plain: [u8]) -> [u8] { @fill.bytes.repeat(@shortfall(plain)) }
+
+spec fn Padding.shortfall(self, plain: [u8]) -> Int { max(@width - plain.char_count(), 0) }

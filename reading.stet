@@ -258,11 +258,7 @@ fn Tier.find_after_fill(self, text: [u8], sign: Int, largest: u64) -> List<Int> 
   proved require sign == 1 or sign == -1, largest <= @largest_magnitude()
   claim if succeeds {
     every number: Int {
-      if 0 <= number * sign <= largest
-          and @expresses(number)
-          and @fill_of(number) + @spelling_of(number) == text {
-        result.has(number)
-      }
+      if @writes_after_sign(number, text, sign, largest) { result.has(number) }
     }
   }
 
@@ -271,12 +267,27 @@ fn Tier.find_after_fill(self, text: [u8], sign: Int, largest: u64) -> List<Int> 
   var numbers = @find(text, sign, largest)
   padding = @padding else return numbers
 
+  prove every number: Int {
+    if @writes_after_sign(number, text, sign, largest) {
+      padding.leads_to(text, @spelling_of(number))
+        and (text.char_count() <= padding.width or text == @spelling_of(number))
+    }
+  } by {
+    spelling_follows_fill(self, number)
+  }
+
   // A counter that's longer than the width has no fill, so a huge one is only searched once.
   if char_count(text) > padding.width { return numbers }
 
   var rest = text
   while rest.strip_prefix(padding.fill) is some(shorter) {
     decreases rest.size
+    invariant every number: Int {
+      if @writes_after_sign(number, text, sign, largest) {
+        numbers.has(number)
+          or (rest != @spelling_of(number) and padding.leads_to(rest, @spelling_of(number)))
+      }
+    }
 
     numbers.extend(@find(shorter, sign, largest))
     rest = shorter
@@ -366,4 +377,10 @@ pub spec fn is_rising(numbers: [Int]) -> Bool {
 
 spec fn Tier.writes(self, number: Int, text: [u8]) -> Bool {
   @expresses(number) and @label_of(number) == text
+}
+
+spec fn Tier.writes_after_sign(self, number: Int, text: [u8], sign: Int, largest: u64) -> Bool {
+  0 <= number * sign <= largest
+    and @expresses(number)
+    and @fill_of(number) + @spelling_of(number) == text
 }
