@@ -42,14 +42,7 @@ fn Padding.apply(self, sign: Str, spelling: Str) -> Text {
 fn char_count(text: [u8]) -> Int {
   claim result == text.char_count()
 
-  var count = 0
-  for done, byte in text {
-    invariant count == text[..done].char_count()
-
-    if not (128 <= byte < 192) { count += 1 }
-  }
-
-  count
+  text.count(byte => not (128 <= byte < 192))
 }
 
 // The claims are written in terms of these definitions, which are never compiled.

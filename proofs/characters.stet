@@ -27,10 +27,3 @@ pub proof fn counts_as_one_char(bytes: [u8]) {
 
   if bytes.size > 1 { counts_as_one_char(bytes[..bytes.size - 1]) }
 }
-
-pub proof fn char_counts_add(left: [u8], right: [u8]) {
-  decreases right.size
-  claim (left + right).char_count() == left.char_count() + right.char_count()
-
-  if right.size > 0 { char_counts_add(left, right[..right.size - 1]) }
-}

@@ -115,7 +115,6 @@ proof fn tier_label_is_utf8(tier: Tier, number: Int) {
     }
 
     utf8_join(sign, tier.fill_of(number))
-    utf8_join(sign + tier.fill_of(number), spelling)
   }
 }
 
@@ -143,7 +142,6 @@ proof fn tier_label_lacks(tier: Tier, number: Int, char: [u8]) {
     notation.spelling_lacks(tier.notation, u64(number.abs()), char)
 
     (sign, fill, spelling) = (tier.sign_of(number), tier.fill_of(number), tier.spelling_of(number))
-    prove spelling.size > 0
     if tier.padding is some(padding) {
       fill_is_utf8(padding.fill, padding.shortfall(sign + spelling))
       if padding.width > 1 {
@@ -151,16 +149,12 @@ proof fn tier_label_lacks(tier: Tier, number: Int, char: [u8]) {
       } else {
         // A spelling has a character of its own, so a width of 1 needs no fill.
         characters.counts_as_one_char(spelling)
-        characters.char_counts_add(sign, spelling)
       }
     }
 
-    prove not fill.contains(char)
     characters.joining_adds_no_char(fill, spelling, char)
     if number < 0 {
-      utf8_join(fill, spelling)
       characters.joining_adds_no_char(sign[1..], fill + spelling, char)
-      prove tier.label_of(number)[1..] == sign[1..] + (fill + spelling)
     }
   }
 }

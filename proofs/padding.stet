@@ -8,13 +8,7 @@ proof fn fill_reaches_width(tier: Tier, number: Int) {
     tier.label_of(number).char_count() == max(padding.width, plain.char_count())
   }
 
-  if tier.padding is some(padding) {
-    sign = tier.sign_of(number)
-    fill_has_its_count(padding.fill, padding.shortfall(plain))
-    characters.char_counts_add(sign, tier.spelling_of(number))
-    characters.char_counts_add(sign, tier.fill_of(number))
-    characters.char_counts_add(sign + tier.fill_of(number), tier.spelling_of(number))
-  }
+  if tier.padding is some(padding) { fill_has_its_count(padding.fill, padding.shortfall(plain)) }
 }
 
 proof fn fill_has_its_count(fill: Fill, count: Int) {
@@ -22,10 +16,7 @@ proof fn fill_has_its_count(fill: Fill, count: Int) {
   decreases count
   claim fill.bytes.repeat(count).char_count() == count
 
-  if count > 0 {
-    fill_has_its_count(fill, count - 1)
-    characters.char_counts_add(fill.bytes.repeat(count - 1), fill)
-  }
+  if count > 0 { fill_has_its_count(fill, count - 1) }
 }
 
 // Whether taking fill off the start of the text, any number of times, can leave the spelling.
@@ -57,7 +48,6 @@ proof fn spelling_follows_fill(tier: Tier, number: Int) {
     sign = tier.sign_of(number)
     fill_comes_off(padding, padding.shortfall(sign + spelling), spelling, spelling)
     fill_reaches_width(tier, number)
-    characters.char_counts_add(sign, text)
   }
 }
 
@@ -77,8 +67,5 @@ proof fn fill_lacks(fill: Fill, count: Int, char: [u8]) {
   decreases count
   claim not fill.bytes.repeat(count).contains(char)
 
-  if count > 0 {
-    fill_lacks(fill, count - 1, char)
-    characters.joining_adds_no_char(fill.bytes.repeat(count - 1), fill, char)
-  }
+  if count > 0 { fill_lacks(fill, count - 1, char) }
 }
