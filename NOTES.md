@@ -35,11 +35,4 @@ None.
 - If a document's first item skips a layout's outermost level, that level counts as having had the item numbered `start`.
 - Recovery only searches for the readings of the first label, as a consecutive guess does. So no later label can make it give up.
 - If nestings tie on their depths, their distance from zero and all of their styles, the outermost level takes the punctuation that guessing tries first, and then the lower start.
-- A width is from 1 to 1,000, and a fill is any one Unicode code point. Any other is refused, with a reason.
-- A negative sign counts toward the width, and stays in front of the fill. Wrapping doesn't count, and goes round the padded counter, whichever was given first.
-- Padding a padded style replaces its padding.
-- Padding doesn't change which numbers a style can express. A number that goes to the fallback has the fallback's own padding, if it has any, and in a path each counter has its own level's.
-- A fill may be one of the style's symbols, or its sign. If two numbers then share a label, rule 4 applies.
-- In an outline, a fill counts as a character that could be in a counter, so it can't mark the end of that level. A width of 1 never adds fill, so it's the same as no padding.
-- A padded style keeps its name.
 - If both the width and the fill are wrong, the refusal is about the width.

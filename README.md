@@ -57,13 +57,37 @@ These are ready to use: `decimal`, `lower_roman` and `upper_roman` (1 to 3999), 
 | `style.readings(label)` | Returns every number that's written exactly so. |
 | `style.is_reversible_over(range)` | Tries whether each of those numbers reads back as itself. |
 | `style.wrapped("(", ")")` | Returns the style with that text around its labels, in place of any that it had. |
+| `style.padded(3, "0")` | Returns the style with its counters filled out to that width, in place of any padding that it had. |
 
 A style is *reversible* if no two numbers of its range share a label. An alphabet with c, h and ch isn't, once it counts far enough to put c before h. If a fallback's label is also that of a number in the range, `read` returns the one in the range.
+
+## Padding
+`style.padded(width, fill)` puts the fill in front of a counter until it's `width` characters long, and never cuts a longer one. A character is a Unicode code point. It fails with a `StyleError` unless the width is from 1 to 1,000 and the fill is one character.
+
+```stet
+import docs/counters { Outline, common_styles, decimal, recover }
+
+fn main() {
+  two_digit = decimal.padded(2, "0")
+  Console.print(Outline([decimal, two_digit]).write([1, 1]))  // 1.01
+  Console.print(decimal.padded(4, "0").wrapped("[", "]").write(1))  // [0001]
+
+  // The default styles have no padding, so offer the padded one too.
+  found = recover(["1.", "1.01", "1.02", "(a)", "2.", "2.01"], common_styles + [two_digit])
+  Console.print("{found.depths()}")  // [0, 1, 1, 2, 0, 1]
+  Console.print(found.layout.label_items([0, 1, 1, 1]).join(" "))  // 1. 1.01 1.02 1.03
+}
+```
+
+- A negative sign counts toward the width and stays in front, as in -07. Wrapping doesn't count, and goes round the padded counter, whichever you give first.
+- The style keeps its name, and expresses the same numbers. One that goes to the fallback has the fallback's own padding, if it has any, so padded Roman numerals still write 0 as "0".
+- Reading is as strict as ever, so `two_digit` refuses "7" and "007".
+- A fill that's also a symbol or the sign can give two numbers one label. Letters padded to 2 with "a" write both 2 and 28 as "ab", which `read` calls `:ambiguous`. Reading searches from each place where the fill could end, and `max_splits` applies to each of those searches.
 
 ## Multilevel labels
 `Outline(styles, separator = ".")` has a style for each level, and uses the last for any deeper one. With wrapped styles and an empty separator, it writes 1(a)(iv). `write(numbers)` builds a label, `read(label)` takes it apart, and `label_items(depths)` numbers a whole document.
 
-Reading needs each counter to be followed by a character that can't be part of it. An outline that writes "1a" has none, so `read` fails with `:levels_run_together`.
+Reading needs each counter to be followed by a character that can't be part of it. An outline that writes "1a" has none, so `read` fails with `:levels_run_together`. So does one whose counter is followed by its own fill, unless the width is 1, which never adds any.
 
 ## Layouts
 `Layout(levels, start = 1)` suits a document whose levels each have their own form, as in 1. 1.1 (a) (i). It needs one level or more, and uses the last for any deeper one. The outermost counts from `start`.
@@ -113,12 +137,18 @@ An item is *doubtful* if two nestings that fit the whole document give it differ
 Time and memory grow with the number of labels times their depth, and not with the number of nestings that fit. In the default styles, 100,000 labels take about a second for a contract, and about five if they're 30 levels deep and nearly all doubtful. At 1,000 levels deep they take over 20 seconds and 6 GB. As in an outline, `label_items` keeps a number for each level, even one that's skipped.
 
 ## What's proved
-These hold for every style, number and label. Only symbols that can run together in two ways, in a style or one of its fallbacks, can make a read, a guess or a recovery give up with `:too_many_splits`.
+These hold for every style, padded or not, and every number and label. Only symbols that can run together in two ways, in a style or one of its fallbacks, can make a read, a guess or a recovery give up with `:too_many_splits`.
 
 **Declaring and writing**
 - A declaration is accepted exactly when it's valid, and the style has the symbols, weights, range, sign and limits that were declared.
 - A number is written by the first style in the chain of fallbacks that can express it, or else in decimal, and its counter is never empty.
 - `can_express` allocates no memory, however long the label would be.
+
+**Padding**
+- A width and a fill are accepted exactly when they're valid, and nothing else about the style changes.
+- A padded counter is the plain one with just enough fill after its sign to reach the width, and nothing is cut off. The style expresses the same numbers, and writes the others as it did.
+- Only the last padding counts, and wrapping before it gives the same style as wrapping after it.
+- A declared style has no padding of its own, and without any, a counter is just its sign and its symbols.
 
 **Reading**
 - A label is only read as a number that's written exactly so, and it's only called `:not_a_label` if there's no such number. `readings` returns all of them.
@@ -130,7 +160,7 @@ These hold for every style, number and label. Only symbols that can run together
 **Multilevel labels**
 - A label is only read as numbers that are written exactly so, and it's only called `:not_a_label` if there are none.
 - It's never cut in the wrong place: if it's read, it has as many levels as it was written with, and each comes back as it would alone.
-- `:levels_run_together` is only given for a level whose counter is followed by nothing, or by a character that could be in a counter. That's a decimal digit, or a character that the level's style or a fallback has in a symbol, or after the start of its sign. A label with such a level is never read.
+- `:levels_run_together` is only given for a level whose counter is followed by nothing, or by a character that could be in a counter. That's a decimal digit, or a character that the level's style or a fallback has in a symbol, after the start of its sign, or as the fill for a width above 1. A label with such a level is never read.
 - If there's no such level, and each number is in the range of a reversible style, the label reads back, unless the search gives up.
 
 **Guessing**
@@ -154,9 +184,9 @@ No index or sum in the package is out of range, apart from an outline's count of
 ## What's only tested
 - That the four systems count as those of CSS do. The step that picks each symbol is proved, but whole labels are only compared with a plain model that was written here, and the Roman numerals with a table.
 - The ready-made styles: each of their symbols, and that they're reversible.
-- The defaults of the options, which `StyleError` an invalid declaration gets, and the wording of each failure.
+- The defaults of the options, which `StyleError` an invalid declaration or padding gets, and the wording of each failure.
 - The exact step at which reading gives up.
-- How long calls take: that a high `max_symbols` doesn't make one build a huge label that it neither takes nor returns, and that `guess` doesn't search a label again for each reading of another.
+- How long calls take: that a high `max_symbols` doesn't make one build a huge label that it neither takes nor returns, that a label longer than the width isn't searched again for fill, and that `guess` doesn't search a label again for each reading of another.
 - Which punctuation `guess` recognizes, the order of guesses that tie, which later numbers it picks for a list with gaps that starts in the fallback, and that it gives only one guess for each style, punctuation and first number. Generated lists are compared with a model that tries every numbering.
 - Which level's failure a multilevel label gets if several would fail, and the numbers that its `:ambiguous` lists.
 - That an outline's `label_items` counts correctly.

@@ -51,6 +51,8 @@ fn main() {
   Console.print("")
   outline = Outline([counters.decimal, counters.lower_alpha, counters.lower_roman])
   Console.print(outline.label_items([0, 0, 1, 1, 2, 2, 2, 0]).join("  "))
+  sections = Outline([counters.decimal, counters.decimal.padded(2, "0")])
+  Console.print(sections.label_items([0, 1, 1, 0, 1]).join("  "))
 
   Console.print("")
   show_guesses(["i"])
