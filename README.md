@@ -137,7 +137,7 @@ An item is *doubtful* if two nestings that fit the whole document give it differ
 Time and memory grow with the number of labels times their depth, and not with the number of nestings that fit. In the default styles, 100,000 labels take about a second for a contract, and about five if they're 30 levels deep and nearly all doubtful. At 1,000 levels deep they take over 20 seconds and 6 GB. As in an outline, `label_items` keeps a number for each level, even one that's skipped.
 
 ## What's proved
-These hold for every style, padded or not, and every number and label. Only symbols that can run together in two ways, in a style or one of its fallbacks, can make a read, a guess or a recovery give up with `:too_many_splits`.
+These hold for every style, padded or not, and every number and label. Only symbols that can run together in two ways, in a style or one of its fallbacks, can make a read, a guess or a recovery give up with `:too_many_splits`. A call can still run out of memory or stack, and REVIEWS.md has an example of each.
 
 **Declaring and writing**
 - A declaration is accepted exactly when it's valid, and the style has the symbols, weights, range, sign and limits that were declared.
@@ -153,20 +153,22 @@ These hold for every style, padded or not, and every number and label. Only symb
 **Reading**
 - A label is only read as a number that's written exactly so, and it's only called `:not_a_label` if there's no such number. `readings` returns all of them.
 - A label that two numbers in the range share is never read as one of them.
-- A number in the range never reads back as a different one. In a reversible style it reads back as itself, unless the search gives up.
-- Giving up can't stop that if the range spans no more than `max_splits`. Nor can it if the style isn't additive, its own symbols can't run together, and it writes all of its range but zero without a fallback.
-- `is_reversible_over` says yes only if each number's label means that number. It says no only if one doesn't, or if symbols can run together.
+- A number in the range never reads back as a different one. One outside it can, if it shares its label with a number in the range.
+- In a reversible style, a number in the range reads back as itself, unless the search gives up.
+- It always reads back if that style's range spans no more than `max_splits`. It also does if the style isn't additive, its own symbols can't run together, and no number of its range but zero needs the fallback.
+- `is_reversible_over` says yes only if each number reads back as itself. It says no only if one doesn't, or if symbols can run together.
 
 **Multilevel labels**
 - A label is only read as numbers that are written exactly so, and it's only called `:not_a_label` if there are none.
 - It's never cut in the wrong place: if it's read, it has as many levels as it was written with, and each comes back as it would alone.
-- `:levels_run_together` is only given for a level whose counter is followed by nothing, or by a character that could be in a counter. That's a decimal digit, or a character that the level's style or a fallback has in a symbol, after the start of its sign, or as the fill for a width above 1. A label with such a level is never read.
-- If there's no such level, and each number is in the range of a reversible style, the label reads back, unless the search gives up.
+- A label is never read if one of its levels runs together with the next, and only such a level gets `:levels_run_together`. That goes for the label's last level too, as if another followed it. So an outline of "(1)" and then bare letters, with no separator, refuses "(1)a", since a third level would make it "(1)aa".
+- A level runs together if nothing comes between its counter and the next, or if the first character between them could be in its counter. Those characters are the decimal digits, and any that its style or a fallback has in a symbol, after the start of its sign, or as the fill for a width above 1.
+- If no level runs together, and each number is in the range of a reversible style, the label reads back, unless the search gives up.
 
 **Guessing**
-- Each guess is one of the styles that you offered, with any punctuation outside its own wrapping. It reproduces every label, with numbers that are consecutive or rising, as you asked, and the style itself expresses at least one of them.
-- Any list that an offered style wrote is found, with the same first number, unless the fallback wrote all of it.
-- A consecutive one is found with all of its own numbers. With gaps, the later numbers are no higher than they were, if the style itself wrote the first.
+- Each guess is one of the styles that you offered, perhaps with punctuation outside its own wrapping. It reproduces every label, with numbers that are consecutive or rising, as you asked, and the style itself expresses at least one of them.
+- A list that an offered style wrote is found if its numbers are consecutive or rising, as you asked, unless the fallback wrote all of it.
+- With `:consecutive`, it's found with the numbers that it was written with. With `:with_gaps`, only the first is sure to be the same. The later ones are no higher than they were, if the style itself wrote the first.
 - The guesses are in order of how far their numbers get from zero.
 
 **Layouts**
@@ -175,11 +177,12 @@ These hold for every style, padded or not, and every number and label. Only symb
 - A document is refused exactly when a count would pass the largest Int, and at the first such item.
 
 **Recovery**
-- If any nesting fits, the document isn't refused, unless a search gives up. If it's refused at a label, no nesting fits the labels up to and including that one. It's called `:empty` exactly when it is.
+- If any nesting fits, the document isn't refused, unless a search gives up. It isn't proved that the call can't panic instead.
+- If a document is refused at a label, no nesting fits the labels up to and including that one. It's called `:empty` exactly when it is.
 - There's an item for each label, and one that isn't doubtful has the same depth in every nesting that fits.
 - Labelling the recovered depths with the recovered layout gives back every label. That's checked on every call, which would panic sooner than return anything else.
 
-No index or sum in the package is out of range, apart from an outline's count of items that passes the largest Int. That one is checked at run time, as are a few facts that recovery relies on, such as that its search leaves it a nesting to choose. Reading gets its strictness by writing each candidate number again, so that's checked on every call as well.
+No index or sum in the package is out of range, unless an outline counts past the largest Int. That's checked at run time, as are a few facts that recovery relies on, such as that its search leaves it a nesting to choose. Reading is strict because every call checks its answer, by writing the number again.
 
 ## What's only tested
 - That the four systems count as those of CSS do. The step that picks each symbol is proved, but whole labels are only compared with a plain model that was written here, and the Roman numerals with a table.
@@ -190,5 +193,5 @@ No index or sum in the package is out of range, apart from an outline's count of
 - Which punctuation `guess` recognizes, the order of guesses that tie, which later numbers it picks for a list with gaps that starts in the fallback, and that it gives only one guess for each style, punctuation and first number. Generated lists are compared with a model that tries every numbering.
 - Which level's failure a multilevel label gets if several would fail, and the numbers that its `:ambiguous` lists.
 - That an outline's `label_items` counts correctly.
-- The rest of recovery: that the nesting it returns keeps to the other rules of fitting, is the preferred one and has no unused levels; the items' `numbers` and `other_starts`; that a doubtful item really has two depths; that a refusal isn't later than it should be; and that it never panics. Generated documents are compared with a model that lists every nesting.
+- The rest of recovery: that the nesting it returns keeps to the other rules of fitting, is the preferred one and has no unused levels; the items' `numbers` and `other_starts`; that a doubtful item really has two depths; and that a refusal isn't later than it should be. Generated documents are compared with a model that lists every nesting.
 - How long recovery takes, by a script that runs documents of 100,000 labels.
