@@ -1,0 +1,67 @@
+// Recovers short documents that very many starts or nestings fit, and fails if one is wrong or
+// takes more than ten seconds or 1 GB.
+
+import counters { Recovery, Style, recover }
+import tasks
+
+const bounds = tasks.Limits { cpu: :total(10s), memory: 1_000_000_000 }
+
+// A document, and what the rules say of it.
+data Document {
+  name: Text,
+  labels: List<Text>,
+  styles: List<Style>,
+  depths: List<Size>,
+  is_doubtful: List<Bool>,
+  start: Int = 1,
+  other_start_count: Size = 0,
+}
+
+data Wrong { document: Text, problem: Text }
+
+Wrong is Shown {
+  fn text(self) -> Text { "{@document}: {@problem}" }
+}
+
+fn runs(max_splits: Size = 100_000) -> Style {
+  Style("runs", :alphabetic(["a", "aa"]), max_splits: max_splits)
+}
+
+fn flat_list(name: Str, labels: [Text], style: Style) -> Document {
+  Document {
+    name,
+    labels,
+    styles: [style],
+    depths: List.filled(labels.size, Size(0)),
+    is_doubtful: List.filled(labels.size, false),
+  }
+}
+
+// The first label has 317,811 readings, and the second follows only one of them.
+fn settled_start() -> Document {
+  labels: List<Text> = ["a".repeat(27), "a".repeat(15)]
+  Document { ..flat_list("settled start", labels, runs(1_000_000)), start: 24_574 }
+}
+
+fn Document.require_that(self, holds: Bool, problem: Str) {
+  if not holds { fail Wrong { document: @name, problem } }
+}
+
+fn Document.recovery(self) -> Recovery {
+  tasks.isolated(bounds, () => recover(@labels, @styles)) catch tasks.StopReport(report) {
+    fail Wrong { document: @name, problem: "{report}" }
+  }
+}
+
+fn Document.check(self) {
+  began = Clock.monotonic()
+  found = @recovery()
+  Console.print("{@name}: recovered in {Clock.monotonic() - began}")
+
+  @require_that(found.depths() == @depths, "the depths are wrong")
+  @require_that(found.items.map(item => item.is_doubtful) == @is_doubtful, "the doubts are wrong")
+  @require_that(found.layout.start == @start, "the start is wrong")
+  @require_that(found.other_starts.size == @other_start_count, "the other starts are wrong")
+}
+
+fn main() { settled_start().check() }
