@@ -43,6 +43,21 @@ fn settled_start() -> Document {
   Document { ..flat_list("settled start", labels, runs(1_000_000)), start: 24_574 }
 }
 
+// All 30 labels are 22 a's.
+fn padded_runs() -> Document {
+  style = runs().padded(22, "a")
+  labels = List.filled_by(30, i => style.write(i + 1))
+  Document { ..flat_list("padded runs", labels, style), other_start_count: 20_271 }
+}
+
+fn lone_label() -> Document {
+  Document {
+    ..flat_list("lone label", ["a".repeat(26)], runs(10_000_000)),
+    start: 16_382,
+    other_start_count: 196_417,
+  }
+}
+
 fn Document.require_that(self, holds: Bool, problem: Str) {
   if not holds { fail Wrong { document: @name, problem } }
 }
@@ -64,4 +79,6 @@ fn Document.check(self) {
   @require_that(found.other_starts.size == @other_start_count, "the other starts are wrong")
 }
 
-fn main() { settled_start().check() }
+fn main() {
+  for document in [padded_runs(), lone_label(), settled_start()] { document.check() }
+}
