@@ -4,6 +4,9 @@
 // different levels multiply: each "(h) (i)" doubles the states, and so does each "a" that could be
 // in either alphabet. So a set is kept as a decision diagram, in which states share their common
 // parts, and its size grows with the sum of those doubts and not their product.
+//
+// One level can have any number of slots, such as one for each reading of the first label. So code
+// loops over a level's branches, and only recurses to go a level in.
 
 must only panic explicitly
 
@@ -82,53 +85,36 @@ pub fn Pool.span(self, states: States) -> Span? {
   if 0 <= states < @branches.size { @branches[states].1 } else { none }
 }
 
-// Returns each first slot that the states have, from the lowest up.
-pub fn Pool.first_slots(self, states: States) -> List<Slot> {
-  var slots = List<Slot>(), left = states
-  while @branch(left) is some(branch) {
-    decreases left
-
-    slots.push(branch.slot)
-    left = branch.others
-  }
-
-  slots
+// Returns a branch for each first slot that the states have, from the lowest up.
+pub fn Pool.first_branches(self, states: States) -> List<Branch> {
+  @tails(states).filter_map(tail => @branch(tail))
 }
 
-// Returns what follows this slot in the states that start with it.
-pub fn Pool.after(self, states: States, slot: Slot) -> States {
-  claim @holds(result)
-  claim every rest: State {
-    if @tree(states).has(:slot(slot, rest)) { @tree(result).has(rest) }
-  }
-
-  var left = states
+// Returns the set, its `others`, their `others` and so on, down to `no_slots` or `no_states`.
+pub fn Pool.tails(self, states: States) -> List<States> {
+  var tails: List<States> = [states], left = states
   while @branch(left) is some(branch) {
     decreases left
-    invariant every rest: State {
-      if @tree(states).has(:slot(slot, rest)) { @tree(left).has(:slot(slot, rest)) }
-    }
 
-    if branch.slot == slot { return branch.inner }
     left = branch.others
+    tails.push(left)
   }
 
-  no_states
+  tails
+}
+
+// Returns what follows this slot in a set's states that start with it, given the set's tails.
+pub fn Pool.after(self, tails: [States], slot: Slot) -> States {
+  at = tails.partition_point(tail => @branch(tail) is some(branch) and branch.slot < slot)
+  branch = @branch(tails[at]) else return no_states
+  if branch.slot == slot { branch.inner } else { no_states }
 }
 
 // Whether one of the states is the one with no slots.
 pub fn Pool.has_no_slots(self, states: States) -> Bool {
   claim result == @tree(states).has(:end)
 
-  var left = states
-  while @branch(left) is some(branch) {
-    decreases left
-    invariant @tree(left).has(:end) == @tree(states).has(:end)
-
-    left = branch.others
-  }
-
-  left == no_slots
+  @tails(states).last() == no_slots
 }
 
 // Returns the set that has each of these slots as a state by itself.
@@ -142,7 +128,8 @@ pub fn Pool.singles(edit self, slots: [Slot]) -> States {
   states
 }
 
-// Returns `states`, along with each of `inner` with the slot put before it.
+// Returns `states`, along with each of `inner` with the slot put before it. This is quick unless
+// they have a lower first slot, so build a set from its highest slot down.
 // allow(may-not-terminate): each call is on a part of a set, so a state's size limits the depth.
 pub fn Pool.add(edit self, states: States, slot: Slot, inner: States) -> States {
   proved require @holds(states), @holds(inner)
@@ -153,16 +140,10 @@ pub fn Pool.add(edit self, states: States, slot: Slot, inner: States) -> States 
     if @tree(inner).has(rest) { @tree(result).has(:slot(slot, rest)) }
   }
 
-  claim every lower: Slot {
-    if lower < slot and @tree(states).is_above(lower) { @tree(result).is_above(lower) }
-  }
-
   if inner == no_states { return states }
   if @branch(states) is some(first) {
     if first.slot == slot { return @make(slot, @union(first.inner, inner), first.others) }
-    if first.slot < slot {
-      return @make(first.slot, first.inner, @add(first.others, slot, inner))
-    }
+    if first.slot < slot { return @union(states, @make(slot, inner, no_states)) }
   }
 
   @make(slot, inner, states)
@@ -216,12 +197,28 @@ pub fn Pool.union(edit self, one: States, other: States) -> States {
 
   if one == other or one == no_states { return other }
   if other == no_states { return one }
-  branch = @branch(one) else return @union(other, one)
   if @answers.get(:union(one, other)) is some(known) { return known }
 
-  both = @add(@union(branch.others, other), branch.slot, branch.inner)
+  // Take the lowest branch off either set, until there's only one set left.
+  var taken = List<Branch>(), lower = one, higher = other
+  while lower != higher and lower != no_states {
+    if @starts_below(higher, lower) { swap(edit lower, edit higher) }
+    branch = @branch(lower) else panic("two sets that differ can't both be no_slots")
+    taken.push(branch)
+    lower = branch.others
+  }
+
+  var both = higher
+  for branch in reverse taken { both = @add(both, branch.slot, branch.inner) }
+
   prove @tree(both).includes(@tree(one)) and @tree(both).includes(@tree(other))
   @remember(:union(one, other), both)
+}
+
+fn Pool.starts_below(self, one: States, other: States) -> Bool {
+  first = @branch(one) else return false
+  second = @branch(other) else return true
+  first.slot < second.slot
 }
 
 // Returns the states with all of their slots closed.
@@ -231,11 +228,17 @@ pub fn Pool.closed(edit self, states: States) -> States {
   claim @extends(old self) and @holds(result)
   claim @tree(result).includes_closed(@tree(states))
 
-  branch = @branch(states) else return states
-  if @is_closed(states) { return states }
+  if states == no_states or @is_closed(states) { return states }
   if @answers.get(:closed(states)) is some(known) { return known }
 
-  closed = @add(@closed(branch.others), branch.slot.closed(), @closed(branch.inner))
+  var closed = no_states
+  for tail in reverse @tails(states) {
+    closed = match @branch(tail) {
+      some(branch) => @add(closed, branch.slot.closed(), @closed(branch.inner))
+      none => tail
+    }
+  }
+
   @remember(:closed(states), closed)
 }
 
@@ -255,21 +258,26 @@ pub fn Pool.shared(edit self, states: States, wanted: States, once_closed: Bool 
   claim @tree(result).includes_shared(@tree(states), @tree(wanted), once_closed)
 
   if wanted == no_states or states == no_states { return no_states }
-  branch = @branch(states) else return if @has_no_slots(wanted) { states } else { no_states }
+  if states == no_slots {
+    return if @has_no_slots(wanted) { no_slots } else { no_states }
+  }
+
   if states == wanted and (not once_closed or @is_closed(states)) { return states }
   if @answers.get(:shared(states, wanted, once_closed)) is some(known) { return known }
 
-  slot = if once_closed { branch.slot.closed() } else { branch.slot }
-  inner = @shared(branch.inner, @after(wanted, slot), once_closed)
-  shared = @rebuilt(states, inner, @shared(branch.others, wanted, once_closed))
-  proof shared_branch(
-    @tree(shared),
-    branch.slot,
-    @tree(branch.inner),
-    @tree(branch.others),
-    @tree(wanted),
-    once_closed,
-  )
+  wanted_tails = @tails(wanted)
+  var shared = no_states
+  for tail in reverse @tails(states) {
+    branch = @branch(tail) else {
+      shared = @shared(tail, wanted)
+      continue
+    }
+
+    slot = if once_closed { branch.slot.closed() } else { branch.slot }
+    inner = @shared(branch.inner, @after(wanted_tails, slot), once_closed)
+    shared = @rebuilt(tail, inner, shared)
+  }
+
   @remember(:shared(states, wanted, once_closed), shared)
 }
 
@@ -281,11 +289,19 @@ pub fn Pool.with_open(edit self, states: States, count: Int) -> States {
   span = @span(states) else return no_states
   if count < span.fewest or count > span.most { return no_states }
   if span.fewest == span.most { return states }
-  branch = @branch(states) else return states
   if @answers.get(:with_open(states, count)) is some(known) { return known }
 
-  inner = @with_open(branch.inner, if branch.slot.is_open { count - 1 } else { count })
-  kept = @rebuilt(states, inner, @with_open(branch.others, count))
+  var kept = no_states
+  for tail in reverse @tails(states) {
+    branch = @branch(tail) else {
+      kept = @with_open(tail, count)
+      continue
+    }
+
+    inner = @with_open(branch.inner, if branch.slot.is_open { count - 1 } else { count })
+    kept = @rebuilt(tail, inner, kept)
+  }
+
   @remember(:with_open(states, count), kept)
 }
 

@@ -80,7 +80,8 @@ pub fn recover(labels: [Str], styles: [Style] = common_styles) -> Recovery
     state_has_depth(search.forms, nesting, i)
   }
 
-  other_starts = search.pool.first_slots(fitting[0])
+  other_starts = search.pool.first_branches(fitting[0])
+    .map(branch => branch.slot)
     .filter(slot => slot.form == form and slot.number != layout.start)
     .map(slot => slot.number)
   found = Recovery { layout, items, other_starts }
@@ -207,9 +208,10 @@ fn Search.likeliest_depth(edit self, states: States, last: Size) -> Size {
 // Returns the layout of one of a document's last states, and the form of its outermost level, which
 // has `count` items.
 fn Search.likeliest_layout(self, states: States, count: Size) -> (Layout, Size) {
-  options = @pool.first_slots(states).map(slot => {
+  options = @pool.first_branches(states).map(branch => {
+    Branch { slot, inner, .. } = branch
     start = slot.number.checked_sub(count - 1) else panic("the count began at an Int")
-    (start, slot, @lowest_state(slot, @pool.after(states, slot)))
+    (start, slot, @lowest_state(slot, inner))
   })
 
   (start, outermost, slots) = options.min_by(((start, outermost, slots)) => {

@@ -55,9 +55,13 @@ fn Search.follow_inside(edit self, states: States, label: Str, outside: Outside)
   if states == no_states { return no_states }
   if @followed.get((states, outside)) is some(known) { return known }
 
-  next = match @pool.branch(states) {
-    some(branch) => @follow_branch(branch, label, outside)
-    none => @pool.singles(new_slots(@forms, label, outside))
+  var next = no_states
+  for tail in reverse @pool.tails(states) {
+    if @pool.branch(tail) is some(branch) {
+      next = @follow_branch(branch, label, outside, next)
+    } else if tail == no_slots {
+      next = @pool.singles(new_slots(@forms, label, outside))
+    }
   }
 
   prove has_followed(@forms, @pool.tree(next), @pool.tree(states), label, outside)
@@ -65,8 +69,15 @@ fn Search.follow_inside(edit self, states: States, label: Str, outside: Outside)
   next
 }
 
-// The label is either the next one of the branch's slot, or belongs inside that slot.
-fn Search.follow_branch(edit self, branch: Branch, label: Str, outside: Outside) -> States {
+// The label is either the next one of the branch's slot, or belongs inside that slot. `found` is
+// where it leads from the branch's others.
+fn Search.follow_branch(
+  edit self,
+  branch: Branch,
+  label: Str,
+  outside: Outside,
+  found: States,
+) -> States {
   proved require @pool.holds(branch.inner), @pool.holds(branch.others)
   proved require are_followed(@followed, @forms, @pool, label)
   spec states =
@@ -75,28 +86,16 @@ fn Search.follow_branch(edit self, branch: Branch, label: Str, outside: Outside)
   claim are_followed(@followed, @forms, @pool, label)
   claim has_followed(@forms, @pool.tree(result), states, label, outside)
 
-  Branch { slot, inner, others } = branch
-  var next = @follow_inside(others, label, outside)
-  if @form(slot).entered(slot, label, outside) is some(deeper) {
-    next = @pool.add(next, slot, @follow_inside(inner, label, deeper))
-  }
-
-  prove has_entered(@forms, @pool.tree(next), slot, @pool.tree(inner), label, outside)
-  spec before = @pool.tree(next)
+  Branch { slot, inner, .. } = branch
+  var next = found
   if @form(slot).counted(slot, label, outside) is some(counted) {
     next = @pool.add(next, counted, @pool.closed(inner))
   }
 
-  proof followed_branch(
-    @forms,
-    @pool.tree(next),
-    before,
-    slot,
-    @pool.tree(inner),
-    @pool.tree(others),
-    label,
-    outside,
-  )
+  if @form(slot).entered(slot, label, outside) is some(deeper) {
+    next = @pool.add(next, slot, @follow_inside(inner, label, deeper))
+  }
+
   next
 }
 
@@ -150,27 +149,17 @@ fn Search.trace_inside(
   if states == no_states or wanted == no_states { return no_states }
   if @traced.get((states, wanted, outside)) is some(known) { return known }
 
-  branch = @pool.branch(states) else {
-    opened = new_slots(@forms, label, outside)
-    is_wanted = opened.any(slot => @pool.has_no_slots(@pool.after(wanted, slot)))
-    return if is_wanted { no_slots } else { no_states }
+  wanted_tails = @pool.tails(wanted)
+  var kept = no_states
+  for tail in reverse @pool.tails(states) {
+    if @pool.branch(tail) is some(branch) {
+      kept = @pool.rebuilt(tail, @trace_branch(branch, label, wanted_tails, outside), kept)
+    } else if tail == no_slots {
+      opened = new_slots(@forms, label, outside)
+      if opened.any(slot => @pool.has_no_slots(@pool.after(wanted_tails, slot))) { kept = no_slots }
+    }
   }
 
-  inner = @trace_branch(branch, label, wanted, outside)
-  others = @trace_inside(branch.others, label, wanted, outside)
-  kept = @pool.rebuilt(states, inner, others)
-  proof traced_branch(
-    @forms,
-    @pool.tree(kept),
-    @pool.tree(inner),
-    @pool.tree(others),
-    branch.slot,
-    @pool.tree(branch.inner),
-    @pool.tree(branch.others),
-    label,
-    @pool.tree(wanted),
-    outside,
-  )
   prove are_traced(@traced, @forms, @pool, label)
   @traced[(states, wanted, outside)] = kept
   kept
@@ -181,9 +170,10 @@ fn Search.trace_branch(
   edit self,
   branch: Branch,
   label: Str,
-  wanted: States,
+  wanted_tails: [States],
   outside: Outside,
 ) -> States {
+  spec wanted = wanted_tails[0]
   proved require @pool.holds(branch.inner), @pool.holds(wanted)
   proved require are_traced(@traced, @forms, @pool, label)
   claim @extends(old self) and @pool.holds(result)
@@ -200,7 +190,7 @@ fn Search.trace_branch(
 
   Branch { slot, inner, .. } = branch
   entering = match @form(slot).entered(slot, label, outside) {
-    some(deeper) => @trace_inside(inner, label, @pool.after(wanted, slot), deeper)
+    some(deeper) => @trace_inside(inner, label, @pool.after(wanted_tails, slot), deeper)
     none => no_states
   }
 
@@ -218,7 +208,7 @@ fn Search.trace_branch(
   }
 
   counted = @form(slot).counted(slot, label, outside) else return entering
-  counting = @pool.shared(inner, @pool.after(wanted, counted), once_closed: true)
+  counting = @pool.shared(inner, @pool.after(wanted_tails, counted), once_closed: true)
   prove every rest: State {
     if @pool.tree(inner).has(rest) and @pool.tree(wanted).has(:slot(counted, rest.closed())) {
       @pool.tree(counting).has(rest)
