@@ -1,7 +1,9 @@
 // Recovers short documents that very many starts or nestings fit, and fails if one is wrong or
 // takes more than ten seconds or 1 GB.
 
-import counters { Layout, Level, Recovery, Shows, Style, guess, recover }
+import counters {
+  Layout, Level, Recovery, RecoveryError, Shows, Style, common_styles, each_char, guess, recover,
+}
 import random { Rng }
 import tasks
 
@@ -16,6 +18,7 @@ data Document {
   is_doubtful: List<Bool>,
   start: Int = 1,
   other_start_count: Size = 0,
+  may_give_up: Bool = false,
 }
 
 data Wrong { document: Text, problem: Text }
@@ -59,6 +62,55 @@ fn lone_label() -> Document {
   }
 }
 
+fn alphabet(letters: Str) -> Style { Style(letters, :alphabetic(each_char(letters))) }
+
+// Each "x" could continue a level or open one, but only one of the two with the same digits can
+// open one. The first half has the digits from 0 up, and the second has them in this order.
+fn paired_doubts(order: [Size]) -> Document {
+  var styles = List<Style>(), labels = List<Text>()
+  for i in 0..order.size {
+    for letters in ["ax", "bx", "xy"] { styles.push(alphabet(letters).wrapped("", "{i}")) }
+    labels += ["a{i}", "x{i}"]
+  }
+
+  for i in order { labels += ["b{i}", "x{i}"] }
+
+  Document {
+    name: "{order.size} paired doubts",
+    labels,
+    styles,
+    depths: List.filled_by(labels.size, i => Size(i / 2)),
+    is_doubtful: List.filled_by(labels.size, i => i > 0),
+    may_give_up: order.size > 8,
+  }
+}
+
+fn up_to(last: Size) -> List<Size> { List.filled_by(last + 1, i => Size(i)) }
+
+// Twelve levels stop at an "i" that could have been a numeral. Twelve more have these letters, and
+// then come 3,000 numbers.
+fn rival_alphabets(letters: Str) -> Document {
+  var labels = List<Text>(), depths = List<Size>(), depth: Size = 0
+  for run in ["abcdefghi", "ABCDEFGHI", letters, letters.upper_ascii()] {
+    for (before, after) in [("", ""), ("", "."), ("", ")"), ("", ":"), ("(", ")"), ("[", "]")] {
+      for letter in each_char(run) { labels.push(before + letter + after) }
+      depths.grow_to(labels.size, depth)
+      depth += 1
+    }
+  }
+
+  for number in 1..=3000 { labels.push("{number}") }
+  depths.grow_to(labels.size, depth)
+  Document {
+    name: "rival alphabets, at \"{letters}\"",
+    labels,
+    styles: common_styles + [alphabet("ki"), alphabet("KI")],
+    depths,
+    is_doubtful: List.filled_by(labels.size, i => i >= 8),
+    may_give_up: letters == "ki",
+  }
+}
+
 // Draws a style whose symbols overlap, and a number whose label has 100,000 readings or more.
 fn draw_crowded_label(edit rng: Rng) -> (Style, Int) {
   symbols: List<Text> = ["a", "aa", "aaa"].first_items(rng.between(2, 3)).map(run => copy run)
@@ -85,7 +137,7 @@ fn draw_crowded_label(edit rng: Rng) -> (Style, Int) {
 fn draw_many_starts(seed: u64) -> Document {
   var rng = random.new(seed)
   (outer, start) = draw_crowded_label(edit rng)
-  (letters, rival) = (Style("pq", :alphabetic(["p", "q"])), Style("qr", :alphabetic(["q", "r"])))
+  (letters, rival) = (alphabet("pq"), alphabet("qr"))
   shows = Shows.all[rng.below(2)]
 
   // A "q" by itself could also open a level in the rival alphabet.
@@ -123,7 +175,11 @@ fn Document.recovery(self) -> Recovery {
 
 fn Document.check(self) {
   began = Clock.monotonic()
-  found = @recovery()
+  found = @recovery() catch RecoveryError(problem) {
+    Console.print("{@name}: gave up in {Clock.monotonic() - began}")
+    return @require_that(@may_give_up and problem is not :no_nesting(_), "{problem}")
+  }
+
   Console.print("{@name}: recovered in {Clock.monotonic() - began}")
 
   @require_that(found.depths() == @depths, "the depths are wrong")
@@ -135,4 +191,6 @@ fn Document.check(self) {
 fn main() {
   for seed in 0..12 { draw_many_starts(u64(seed)).check() }
   for document in [padded_runs(), lone_label(), settled_start()] { document.check() }
+  for last in [7, 20, 39] { paired_doubts(up_to(last)).check() }
+  for letters in ["k", "ki"] { rival_alphabets(letters).check() }
 }
