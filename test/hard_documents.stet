@@ -99,8 +99,6 @@ fn rival_alphabets(letters: Str) -> Document {
     }
   }
 
-  for number in 1..=3000 { labels.push("{number}") }
-  depths.grow_to(labels.size, depth)
   Document {
     name: "rival alphabets, at \"{letters}\"",
     labels,
@@ -108,6 +106,17 @@ fn rival_alphabets(letters: Str) -> Document {
     depths,
     is_doubtful: List.filled_by(labels.size, i => i >= 8),
     may_give_up: letters == "ki",
+  }.with_numbers(3000)
+}
+
+// Adds a level of numbers inside the last item. They're doubtful if it is.
+fn Document.with_numbers(self, count: Size) -> Document {
+  last = @labels.size - 1
+  Document {
+    ..self,
+    labels: @labels + List.filled_by(count, i => "{i + 1}"),
+    depths: @depths + List.filled(count, Size(@depths[last] + 1)),
+    is_doubtful: @is_doubtful + List.filled(count, @is_doubtful[last]),
   }
 }
 
@@ -163,6 +172,21 @@ fn draw_many_starts(seed: u64) -> Document {
   }
 }
 
+// Draws a document that either very many nestings or very many starts fit, and that then goes on
+// for thousands of labels.
+fn draw_costly(seed: u64) -> Document {
+  var rng = random.new(seed)
+  var order = up_to(Size(rng.between(8, 30)))
+  rng.shuffle(edit order)
+  opening = if seed % 3 == 0 { draw_many_starts(seed) } else { paired_doubts(order) }
+  Document {
+    ..opening,
+    name: "{opening.name}, and then numbers",
+    styles: opening.styles + [counters.decimal],
+    may_give_up: true,
+  }.with_numbers(Size(rng.between(1000, 5000)))
+}
+
 fn Document.require_that(self, holds: Bool, problem: Str) {
   if not holds { fail Wrong { document: @name, problem } }
 }
@@ -189,6 +213,7 @@ fn Document.check(self) {
 }
 
 fn main() {
+  for seed in 0..6 { draw_costly(u64(seed)).check() }
   for seed in 0..12 { draw_many_starts(u64(seed)).check() }
   for document in [padded_runs(), lone_label(), settled_start()] { document.check() }
   for last in [7, 20, 39] { paired_doubts(up_to(last)).check() }
