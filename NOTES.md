@@ -10,10 +10,12 @@ None.
 5. A style is suggested for my list only if it reproduces every label.
 6. A multilevel label is never cut in the wrong place: each level reads back as it would alone, or the label is refused.
 7. Labelling the recovered depths with the recovered layout gives back every one of my labels exactly.
-8. If any nesting fits, my document isn't refused, unless a search gives up.
+8. If any nesting fits, my document isn't refused, unless a search gives up, with `:too_many_splits` or `:too_many_steps`.
 9. An item that isn't marked doubtful has the same depth in every nesting that fits.
 10. A padded counter is the plain one with just enough fill to reach the width, and nothing is ever cut off.
 11. Styles that have no padding answer exactly as they did before there was padding.
+12. However many nestings or starts fit, recovery never crashes or runs away: it answers, or gives up at a limit that README.md states. It never gives up in the default styles.
+13. A recovery that doesn't give up has exactly the answer that the rules give.
 
 ## Other rules
 - A style is reversible if no two numbers of its range share a label. Other styles can still be declared and written, and reading a shared label fails with the numbers that share it.
@@ -33,6 +35,7 @@ None.
 - In `label_items`, a level that's skipped counts as having had its first item.
 - An outline writes no numbers as "", which it doesn't read back.
 - If a document's first item skips a layout's outermost level, that level counts as having had the item numbered `start`.
-- Recovery only searches for the readings of the first label, as a consecutive guess does. So no later label can make it give up.
+- Recovery only searches for the readings of the first label, as a consecutive guess does. So no later label can make it fail with `:too_many_splits`.
+- If recovery reaches `max_steps` before it reaches a slip, it gives up, and doesn't report the slip.
 - If nestings tie on their depths, their distance from zero and all of their styles, the outermost level takes the punctuation that guessing tries first, and then the lower start.
 - If both the width and the fill are wrong, the refusal is about the width.

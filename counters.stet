@@ -4,6 +4,7 @@ pub module
 
 must only panic explicitly
 
+import ./budget { Budget, OutOfSteps }
 import ./diagrams { Branch, Pool, Slot, State, States, Tree, no_slots, no_states }
 import ./notation { Notation, Symbol, Weight }
 import ./proofs/characters

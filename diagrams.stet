@@ -3,12 +3,15 @@
 // A state has a slot for each level that the document has used, from the outermost in. Doubts at
 // different levels multiply: each "(h) (i)" doubles the states, and so does each "a" that could be
 // in either alphabet. So a set is kept as a decision diagram, in which states share their common
-// parts, and its size grows with the sum of those doubts and not their product.
+// parts, and its size grows with the sum of those doubts and not their product. That isn't so when
+// a doubt at one level decides what's possible at a much deeper one, so the work has a budget.
 //
 // One level can have any number of slots, such as one for each reading of the first label. So code
 // loops over a level's branches, and only recurses to go a level in.
 
 must only panic explicitly
+
+import ./budget { Budget, OutOfSteps }
 
 part proofs/diagrams
 
@@ -38,6 +41,10 @@ pub data Span { fewest: Size, most: Size }
 // A table of branches that outgrows the processor's cache makes a large document twice as slow.
 const recent_limit = 20_000
 
+// Looking at a branch is one step. Keeping a branch or an answer takes memory too, so it counts
+// more.
+const steps_to_keep = 4
+
 type Question =
   | union(States, States)
   | closed(States)
@@ -46,6 +53,7 @@ type Question =
 
 // Holds the sets. They never change, so the same position always has the same states.
 pub type Pool {
+  budget: Budget,
   branches: List<(Branch, Span)> = [],
   // These find a branch, so that it's shared and not made again. Each label replaces the open ones,
   // so those can be forgotten, but a closed one may last to the end of the document.
@@ -61,7 +69,7 @@ pub type Pool {
   claim every branch, states in @all_closed { @branches.get(states)?.0 == branch }
   claim every question, answer in @answers { question.is_answered_by(answer, @trees) }
 
-pub fn Pool.new() -> Pool { Pool {} }
+pub fn Pool.new(budget: Budget) -> Pool { Pool { budget } }
 
 pub fn Pool.branch(self, states: States) -> Branch? {
   claim (result is not none) == (states >= 0 and @holds(states))
@@ -87,11 +95,19 @@ pub fn Pool.span(self, states: States) -> Span? {
 
 // Returns a branch for each first slot that the states have, from the lowest up.
 pub fn Pool.first_branches(self, states: States) -> List<Branch> {
-  @tails(states).filter_map(tail => @branch(tail))
+  var branches = List<Branch>(), left = states
+  while @branch(left) is some(branch) {
+    decreases left
+
+    branches.push(branch)
+    left = branch.others
+  }
+
+  branches
 }
 
 // Returns the set, its `others`, their `others` and so on, down to `no_slots` or `no_states`.
-pub fn Pool.tails(self, states: States) -> List<States> {
+pub fn Pool.tails(edit self, states: States) -> List<States> {
   var tails: List<States> = [states], left = states
   while @branch(left) is some(branch) {
     decreases left
@@ -100,6 +116,7 @@ pub fn Pool.tails(self, states: States) -> List<States> {
     tails.push(left)
   }
 
+  @budget.spend(tails.size - 1)
   tails
 }
 
@@ -111,16 +128,18 @@ pub fn Pool.after(self, tails: [States], slot: Slot) -> States {
 }
 
 // Whether one of the states is the one with no slots.
-pub fn Pool.has_no_slots(self, states: States) -> Bool {
-  claim result == @tree(states).has(:end)
+pub fn Pool.has_no_slots(edit self, states: States) -> Bool {
+  claim if succeeds { result == @tree(states).has(:end) }
 
   @tails(states).last() == no_slots
 }
 
 // Returns the set that has each of these slots as a state by itself.
 pub fn Pool.singles(edit self, slots: [Slot]) -> States {
-  claim @extends(old self) and @holds(result)
-  claim every slot in slots { @tree(result).has(:slot(slot, :end)) }
+  claim @extends(old self) and if succeeds { @holds(result) }
+  claim if succeeds {
+    every slot in slots { @tree(result).has(:slot(slot, :end)) }
+  }
 
   var states = no_states
   for slot in reverse slots { states = @add(states, slot, no_slots) }
@@ -133,11 +152,16 @@ pub fn Pool.singles(edit self, slots: [Slot]) -> States {
 // allow(may-not-terminate): each call is on a part of a set, so a state's size limits the depth.
 pub fn Pool.add(edit self, states: States, slot: Slot, inner: States) -> States {
   proved require @holds(states), @holds(inner)
-  claim @extends(old self) and @holds(result)
-  claim if result == no_states { inner == no_states }
-  claim @tree(result).includes(@tree(states))
-  claim every rest: State {
-    if @tree(inner).has(rest) { @tree(result).has(:slot(slot, rest)) }
+  claim @extends(old self) and if succeeds { @holds(result) }
+  claim if succeeds {
+    if result == no_states { inner == no_states }
+  }
+
+  claim if succeeds { @tree(result).includes(@tree(states)) }
+  claim if succeeds {
+    every rest: State {
+      if @tree(inner).has(rest) { @tree(result).has(:slot(slot, rest)) }
+    }
   }
 
   if inner == no_states { return states }
@@ -152,11 +176,13 @@ pub fn Pool.add(edit self, states: States, slot: Slot, inner: States) -> States 
 // Returns the branch with other parts. They're usually the same ones, and then nothing is made.
 pub fn Pool.rebuilt(edit self, states: States, inner: States, others: States) -> States {
   proved require @holds(states), @holds(inner), @holds(others)
-  claim @extends(old self) and @holds(result)
-  claim @tree(result).includes(@tree(others))
-  claim every rest: State {
-    if @tree(states) is :branch(slot, _, _) and @tree(inner).has(rest) {
-      @tree(result).has(:slot(slot, rest))
+  claim @extends(old self) and if succeeds { @holds(result) }
+  claim if succeeds { @tree(result).includes(@tree(others)) }
+  claim if succeeds {
+    every rest: State {
+      if @tree(states) is :branch(slot, _, _) and @tree(inner).has(rest) {
+        @tree(result).has(:slot(slot, rest))
+      }
     }
   }
 
@@ -167,13 +193,14 @@ pub fn Pool.rebuilt(edit self, states: States, inner: States, others: States) ->
 
 fn Pool.make(edit self, slot: Slot, inner: States, others: States) -> States {
   proved require @holds(inner), @holds(others), inner != no_states, @tree(others).is_above(slot)
-  claim @extends(old self) and @holds(result)
-  claim @tree(result) == :branch(slot, @tree(inner), @tree(others))
+  claim @extends(old self) and if succeeds { @holds(result) }
+  claim if succeeds { @tree(result) == :branch(slot, @tree(inner), @tree(others)) }
 
   branch = Branch { slot, inner, others }
   made = if slot.is_open { @recent_open.get(branch) } else { @all_closed.get(branch) }
   if made is some(known) { return known }
 
+  @budget.spend(steps_to_keep)
   below = @span(inner) else panic("only no_states has no span")
   own = if slot.is_open { 1 } else { 0 }
   var span = Span { fewest: below.fewest + own, most: below.most + own }
@@ -191,9 +218,14 @@ fn Pool.make(edit self, slot: Slot, inner: States, others: States) -> States {
 
 pub fn Pool.union(edit self, one: States, other: States) -> States {
   proved require @holds(one), @holds(other)
-  claim @extends(old self) and @holds(result)
-  claim @tree(result).includes(@tree(one)) and @tree(result).includes(@tree(other))
-  claim if result == no_states { one == no_states }
+  claim @extends(old self) and if succeeds { @holds(result) }
+  claim if succeeds {
+    @tree(result).includes(@tree(one)) and @tree(result).includes(@tree(other))
+  }
+
+  claim if succeeds {
+    if result == no_states { one == no_states }
+  }
 
   if one == other or one == no_states { return other }
   if other == no_states { return one }
@@ -208,6 +240,7 @@ pub fn Pool.union(edit self, one: States, other: States) -> States {
     lower = branch.others
   }
 
+  @budget.spend(taken.size)
   var both = higher
   for branch in reverse taken { both = @add(both, branch.slot, branch.inner) }
 
@@ -225,8 +258,8 @@ fn Pool.starts_below(self, one: States, other: States) -> Bool {
 // allow(may-not-terminate): each call is on a part of a set, so a state's size limits the depth.
 pub fn Pool.closed(edit self, states: States) -> States {
   proved require @holds(states)
-  claim @extends(old self) and @holds(result)
-  claim @tree(result).includes_closed(@tree(states))
+  claim @extends(old self) and if succeeds { @holds(result) }
+  claim if succeeds { @tree(result).includes_closed(@tree(states)) }
 
   if states == no_states or @is_closed(states) { return states }
   if @answers.get(:closed(states)) is some(known) { return known }
@@ -254,8 +287,10 @@ fn Pool.is_closed(self, states: States) -> Bool {
 // allow(may-not-terminate): each call is on a part of a set, so a state's size limits the depth.
 pub fn Pool.shared(edit self, states: States, wanted: States, once_closed: Bool = false) -> States {
   proved require @holds(states), @holds(wanted)
-  claim @extends(old self) and @holds(result)
-  claim @tree(result).includes_shared(@tree(states), @tree(wanted), once_closed)
+  claim @extends(old self) and if succeeds { @holds(result) }
+  claim if succeeds {
+    @tree(result).includes_shared(@tree(states), @tree(wanted), once_closed)
+  }
 
   if wanted == no_states or states == no_states { return no_states }
   if states == no_slots {
@@ -284,7 +319,7 @@ pub fn Pool.shared(edit self, states: States, wanted: States, once_closed: Bool 
 // Returns those of the states that have this many open slots.
 // allow(may-not-terminate): each call is on a part of a set, so a state's size limits the depth.
 pub fn Pool.with_open(edit self, states: States, count: Int) -> States {
-  claim @extends(old self) and @holds(result)
+  claim @extends(old self) and if succeeds { @holds(result) }
 
   span = @span(states) else return no_states
   if count < span.fewest or count > span.most { return no_states }
@@ -307,16 +342,20 @@ pub fn Pool.with_open(edit self, states: States, count: Int) -> States {
 
 fn Pool.remember(edit self, question: Question, answer: States) -> States {
   proved require question.is_answered_by(answer, @trees)
-  claim result == answer and @trees == old @trees
+  claim if succeeds { result == answer and @trees == old @trees }
 
+  @budget.spend(steps_to_keep)
   @answers[question] = answer
   answer
 }
 
-// Call this between labels. The sets stay as they are.
-pub fn Pool.forget_old_branches(edit self) {
+// Call this before each label's work, with the steps that are free for it. The sets stay as they
+// are.
+pub fn Pool.start_label(edit self, free_steps: Int) {
+  require free_steps >= 0
   claim @extends(old self)
 
+  @budget.start_label(free_steps)
   if @recent_open.size > recent_limit { @recent_open.clear() }
 }
 

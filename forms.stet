@@ -90,15 +90,18 @@ fn new_slots(forms: [Form], label: Str, outside: Outside) -> List<Slot> {
   }
 
   var slots = List<Slot>()
-  if outside == :counter(true) { return slots }
   for index, form in forms {
-    if form.counted(Slot { form: index }, label, outside) is some(slot)
-        and form.level.style.can_express(1) {
-      slots.push(slot)
-    }
+    if form.opened(index, label, outside) is some(slot) { slots.push(slot) }
   }
 
   slots
+}
+
+// Returns the slot that the label would give a new level of this form, which is at `index`.
+inline fn Form.opened(self, index: Size, label: Str, outside: Outside) -> Slot? {
+  if outside is :counter(true) { return none }
+  slot = try @counted(Slot { form: index }, label, outside)
+  if @level.style.can_express(1) { slot } else { none }
 }
 
 // Returns the ways to take a label before any level has been looked at. A path could start after

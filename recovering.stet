@@ -22,20 +22,29 @@ pub type RecoveryError =
   | empty
   // The labels before this index have a nesting, but they have none with this one after them.
   | no_nesting(Int)
+  // So many nestings or starts fit that following them all takes more than max_steps.
+  | too_many_steps
 
 RecoveryError is Shown {
   fn text(self) -> Text {
     match self {
       :empty => "there are no labels"
       :no_nesting(index) => "the label at index {index} doesn't follow from those before it"
+      :too_many_steps => "the labels can be taken in more ways than max_steps allows"
     }
   }
 }
 
 // Returns a layout that writes these labels, and where each item is in it. README.md says which
 // nestings fit, and which of them is taken. The only ReadError is :too_many_splits.
-pub fn recover(labels: [Str], styles: [Style] = common_styles) -> Recovery
-    fails RecoveryError | ReadError {
+//
+// It gives up after max_steps steps more than an ordinary document of this size could need, unless
+// all of the styles are default ones.
+pub fn recover(
+  labels: [Str],
+  styles: [Style] = common_styles,
+  max_steps: Size = 40_000_000,
+) -> Recovery fails RecoveryError | ReadError {
   // The layout gives back every label.
   claim if succeeds {
     result.layout.label_items(result.depths()) returns written and written == labels
@@ -64,8 +73,16 @@ pub fn recover(labels: [Str], styles: [Style] = common_styles) -> Recovery
 
   if labels.is_empty() { fail RecoveryError.empty }
 
-  var (search, fitting) = search_nestings(labels, styles)
-  (choices, chosen) = search.likeliest_depths(labels, fitting)
+  are_default = styles.all(style => common_styles.has(style))
+  budget = Budget(if are_default { none } else { max_steps })
+  var (search, fitting) = search_nestings(labels, styles, budget) catch OutOfSteps(_) {
+    fail RecoveryError.too_many_steps
+  }
+
+  (choices, chosen) = search.likeliest_depths(labels, fitting) catch OutOfSteps(_) {
+    fail RecoveryError.too_many_steps
+  }
+
   (layout, form) = search.likeliest_layout(chosen, choices.count(choice => choice.depth == 0))
   items = layout.items_of(choices)
 
@@ -98,8 +115,8 @@ fn Recovery.gives_back(self, labels: [Str]) -> Bool {
 }
 
 // Returns, for each label, the states after it of the nestings that fit the whole document.
-fn search_nestings(labels: [Str], styles: [Style]) -> (Search, List<States>)
-    fails RecoveryError | ReadError {
+fn search_nestings(labels: [Str], styles: [Style], budget: Budget) -> (Search, List<States>)
+    fails RecoveryError | ReadError | OutOfSteps {
   require labels.size > 0
   claim if succeeds {
     result.1.size == labels.size and result.0.keeps_nestings(result.1, labels, styles)
@@ -115,7 +132,8 @@ fn search_nestings(labels: [Str], styles: [Style]) -> (Search, List<States>)
     problem is :too_many_splits and any style in styles { style.has_shared_spelling() }
   }
 
-  var search = Search { forms: forms_of(styles) }
+  var search = Search { forms: forms_of(styles), pool: Pool(budget) }
+  search.start_label(no_states)
   var states = search.pool.singles(outermost_slots(search.forms, labels[0]))
   proof first_item_is_kept(search, states, labels, styles)
 
@@ -127,6 +145,7 @@ fn search_nestings(labels: [Str], styles: [Style]) -> (Search, List<States>)
 
     if index > 0 {
       spec before = states
+      search.start_label(states)
       states = search.follow(states, label)
       proof next_item_is_kept(search, before, states, labels, styles, index)
     }
@@ -141,6 +160,7 @@ fn search_nestings(labels: [Str], styles: [Style]) -> (Search, List<States>)
     invariant search.keeps_nestings(fitting, labels, styles)
 
     (before, after) = (fitting[index - 1], fitting[index])
+    search.start_label(before)
     kept = search.trace(before, labels[index], after)
     proof earlier_item_is_kept(search, before, after, kept, labels, styles, index)
     fitting[index - 1] = kept
@@ -155,12 +175,16 @@ data Choice { depth: Size, is_doubtful: Bool }
 fn Search.likeliest_depths(edit self, labels: [Str], fitting: [States]) -> (List<Choice>, States) {
   require labels.size == fitting.size
   proved require every states in fitting { @pool.holds(states) }
-  claim @extends(old self) and result.0.size == labels.size
-  claim every i, choice in result.0 { choice.is_agreed(@pool.tree(fitting[i])) }
+  claim @extends(old self) and if succeeds { result.0.size == labels.size }
+  claim if succeeds {
+    every i, choice in result.0 { choice.is_agreed(@pool.tree(fitting[i])) }
+  }
 
   var choices = List<Choice>(), chosen = no_states
   for index, states in fitting {
     invariant @extends(old self) and @pool.holds(chosen) and choices.size == index
+
+    @start_label(states)
 
     // Until a choice has left some nestings out, all of the next states are still possible.
     possible = if index == 0 or chosen == fitting[index - 1] {
@@ -208,22 +232,22 @@ fn Search.likeliest_depth(edit self, states: States, last: Size) -> Size {
 // Returns the layout of one of a document's last states, and the form of its outermost level, which
 // has `count` items.
 fn Search.likeliest_layout(self, states: States, count: Size) -> (Layout, Size) {
-  options = @pool.first_branches(states).map(branch => {
-    Branch { slot, inner, .. } = branch
-    start = slot.number.checked_sub(count - 1) else panic("the count began at an Int")
-    (start, slot, @lowest_state(slot, inner))
-  })
-
-  (start, outermost, slots) = options.min_by(((start, outermost, slots)) => {
-    (farthest_from_zero([start, outermost.number]), slots.map(slot => @form(slot).rank))
+  outermost = @pool.first_branches(states).min_by(branch => {
+    farthest = farthest_from_zero([start_of(branch.slot, count), branch.slot.number])
+    (farthest, @lowest_state(branch).map(slot => @form(slot).rank))
   }) else panic("a nesting fits")
 
-  (Layout { levels: slots.map(slot => @form(slot).level), start }, outermost.form)
+  levels = @lowest_state(outermost).map(slot => @form(slot).level)
+  (Layout { levels, start: start_of(outermost.slot, count) }, outermost.slot.form)
+}
+
+fn start_of(slot: Slot, count: Size) -> Int {
+  slot.number.checked_sub(count - 1) else panic("the count began at an Int")
 }
 
 // Forms are in the order of their styles, so the lowest slot at each level has the earliest style.
-fn Search.lowest_state(self, outermost: Slot, inner: States) -> List<Slot> {
-  var slots: List<Slot> = [outermost], left = inner
+fn Search.lowest_state(self, outermost: Branch) -> List<Slot> {
+  var slots: List<Slot> = [outermost.slot], left = outermost.inner
   while @pool.branch(left) is some(branch) {
     slots.push(branch.slot)
     left = branch.inner

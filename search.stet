@@ -2,9 +2,14 @@
 
 part of counters
 
+// An ordinary label takes a few steps for each open level, and for each style or start that fits
+// it. These leave it plenty, along with a step for each form.
+const free_steps_per_label = 1000
+const free_steps_per_level = 32
+
 type Search {
   forms: List<Form>,
-  pool: Pool = Pool(),
+  pool: Pool,
   // What has been worked out so far for the current label.
   followed: Map<(States, Outside), States> = Map(),
   traced: Map<(States, States, Outside), States> = Map(),
@@ -16,18 +21,27 @@ fn Search.form(self, slot: Slot) -> read Form {
   @forms.get(slot.form) else panic("a slot's form is one of the search's")
 }
 
+// Call this before working on a label with these states.
+fn Search.start_label(edit self, states: States) {
+  claim @extends(old self)
+
+  levels = @pool.span(states)?.most else 0
+  @pool.start_label(free_steps_per_label + levels * free_steps_per_level + @forms.size)
+}
+
 // Returns the states that the label could lead to from these.
 fn Search.follow(edit self, states: States, label: Str) -> States {
   proved require @pool.holds(states)
-  claim @extends(old self) and @pool.holds(result)
-  claim every outside: Outside {
-    if is_way_to_take(@forms, label, outside) {
-      has_followed(@forms, @pool.tree(result), @pool.tree(states), label, outside)
+  claim @extends(old self) and if succeeds { @pool.holds(result) }
+  claim if succeeds {
+    every outside: Outside {
+      if is_way_to_take(@forms, label, outside) {
+        has_followed(@forms, @pool.tree(result), @pool.tree(states), label, outside)
+      }
     }
   }
 
   @followed.clear()
-  @pool.forget_old_branches()
 
   var next = no_states
   ways = ways_to_take(@forms, label)
@@ -48,9 +62,11 @@ fn Search.follow(edit self, states: States, label: Str) -> States {
 // allow(may-not-terminate): each call is on a part of a set, so a state's size limits the depth.
 fn Search.follow_inside(edit self, states: States, label: Str, outside: Outside) -> States {
   proved require @pool.holds(states), are_followed(@followed, @forms, @pool, label)
-  claim @extends(old self) and @pool.holds(result)
+  claim @extends(old self) and if succeeds { @pool.holds(result) }
   claim are_followed(@followed, @forms, @pool, label)
-  claim has_followed(@forms, @pool.tree(result), @pool.tree(states), label, outside)
+  claim if succeeds {
+    has_followed(@forms, @pool.tree(result), @pool.tree(states), label, outside)
+  }
 
   if states == no_states { return no_states }
   if @followed.get((states, outside)) is some(known) { return known }
@@ -82,9 +98,11 @@ fn Search.follow_branch(
   proved require are_followed(@followed, @forms, @pool, label)
   spec states =
     Tree.branch(branch.slot, (old @pool).tree(branch.inner), (old @pool).tree(branch.others))
-  claim @extends(old self) and @pool.holds(result)
+  claim @extends(old self) and if succeeds { @pool.holds(result) }
   claim are_followed(@followed, @forms, @pool, label)
-  claim has_followed(@forms, @pool.tree(result), states, label, outside)
+  claim if succeeds {
+    has_followed(@forms, @pool.tree(result), states, label, outside)
+  }
 
   Branch { slot, inner, .. } = branch
   var next = found
@@ -102,15 +120,23 @@ fn Search.follow_branch(
 // Returns those of the states from which the label could lead to one that's wanted.
 fn Search.trace(edit self, states: States, label: Str, wanted: States) -> States {
   proved require @pool.holds(states), @pool.holds(wanted)
-  claim @extends(old self) and @pool.holds(result)
-  claim every outside: Outside {
-    if is_way_to_take(@forms, label, outside) {
-      has_traced(@forms, @pool.tree(result), @pool.tree(states), label, @pool.tree(wanted), outside)
+  claim @extends(old self) and if succeeds { @pool.holds(result) }
+  claim if succeeds {
+    every outside: Outside {
+      if is_way_to_take(@forms, label, outside) {
+        has_traced(
+          @forms,
+          @pool.tree(result),
+          @pool.tree(states),
+          label,
+          @pool.tree(wanted),
+          outside,
+        )
+      }
     }
   }
 
   @traced.clear()
-  @pool.forget_old_branches()
 
   var kept = no_states
   ways = ways_to_take(@forms, label)
@@ -135,16 +161,11 @@ fn Search.trace_inside(
   outside: Outside,
 ) -> States {
   proved require @pool.holds(states), @pool.holds(wanted), are_traced(@traced, @forms, @pool, label)
-  claim @extends(old self) and @pool.holds(result)
+  claim @extends(old self) and if succeeds { @pool.holds(result) }
   claim are_traced(@traced, @forms, @pool, label)
-  claim has_traced(
-    @forms,
-    @pool.tree(result),
-    @pool.tree(states),
-    label,
-    @pool.tree(wanted),
-    outside,
-  )
+  claim if succeeds {
+    has_traced(@forms, @pool.tree(result), @pool.tree(states), label, @pool.tree(wanted), outside)
+  }
 
   if states == no_states or wanted == no_states { return no_states }
   if @traced.get((states, wanted, outside)) is some(known) { return known }
@@ -154,15 +175,26 @@ fn Search.trace_inside(
   for tail in reverse @pool.tails(states) {
     if @pool.branch(tail) is some(branch) {
       kept = @pool.rebuilt(tail, @trace_branch(branch, label, wanted_tails, outside), kept)
-    } else if tail == no_slots {
-      opened = new_slots(@forms, label, outside)
-      if opened.any(slot => @pool.has_no_slots(@pool.after(wanted_tails, slot))) { kept = no_slots }
+    } else if tail == no_slots and @can_open(label, wanted_tails, outside) {
+      kept = no_slots
     }
   }
 
   prove are_traced(@traced, @forms, @pool, label)
   @traced[(states, wanted, outside)] = kept
   kept
+}
+
+// Whether the label could open a new level, whose slot by itself is a state that's wanted.
+fn Search.can_open(edit self, label: Str, wanted_tails: [States], outside: Outside) -> Bool {
+  for tail in wanted_tails {
+    Branch { slot, inner, .. } = @pool.branch(tail) else continue
+    if @form(slot).opened(slot.form, label, outside) == slot and @pool.has_no_slots(inner) {
+      return true
+    }
+  }
+
+  false
 }
 
 // Returns what to keep of the states that follow the branch's slot.
@@ -176,17 +208,19 @@ fn Search.trace_branch(
   spec wanted = wanted_tails[0]
   proved require @pool.holds(branch.inner), @pool.holds(wanted)
   proved require are_traced(@traced, @forms, @pool, label)
-  claim @extends(old self) and @pool.holds(result)
+  claim @extends(old self) and if succeeds { @pool.holds(result) }
   claim are_traced(@traced, @forms, @pool, label)
-  claim has_traced_after(
-    @forms,
-    @pool.tree(result),
-    branch.slot,
-    @pool.tree(branch.inner),
-    label,
-    @pool.tree(wanted),
-    outside,
-  )
+  claim if succeeds {
+    has_traced_after(
+      @forms,
+      @pool.tree(result),
+      branch.slot,
+      @pool.tree(branch.inner),
+      label,
+      @pool.tree(wanted),
+      outside,
+    )
+  }
 
   Branch { slot, inner, .. } = branch
   entering = match @form(slot).entered(slot, label, outside) {

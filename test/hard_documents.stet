@@ -1,16 +1,14 @@
 // Recovers short documents that very many starts or nestings fit, and fails if one is wrong or
 // takes more than ten seconds or 1 GB.
 
-import counters {
-  Layout, Level, Recovery, RecoveryError, Shows, Style, common_styles, each_char, guess, recover,
-}
-import random { Rng }
+import counters { Recovery, RecoveryError, Style, common_styles, each_char, recover }
 import tasks
 
-const bounds = tasks.Limits { cpu: :total(10s), memory: 1_000_000_000 }
+// Scripts aren't optimized, which makes them about three times as slow.
+const bounds = tasks.Limits { cpu: :total(30s), memory: 1_000_000_000 }
 
-// A document, and what the rules say of it.
-data Document {
+// A document, and what the rules say of it. drawn_documents.stet makes more of them.
+pub data Document {
   name: Text,
   labels: List<Text>,
   styles: List<Style>,
@@ -62,11 +60,11 @@ fn lone_label() -> Document {
   }
 }
 
-fn alphabet(letters: Str) -> Style { Style(letters, :alphabetic(each_char(letters))) }
+pub fn alphabet(letters: Str) -> Style { Style(letters, :alphabetic(each_char(letters))) }
 
 // Each "x" could continue a level or open one, but only one of the two with the same digits can
 // open one. The first half has the digits from 0 up, and the second has them in this order.
-fn paired_doubts(order: [Size]) -> Document {
+pub fn paired_doubts(order: [Size]) -> Document {
   var styles = List<Style>(), labels = List<Text>()
   for i in 0..order.size {
     for letters in ["ax", "bx", "xy"] { styles.push(alphabet(letters).wrapped("", "{i}")) }
@@ -85,7 +83,7 @@ fn paired_doubts(order: [Size]) -> Document {
   }
 }
 
-fn up_to(last: Size) -> List<Size> { List.filled_by(last + 1, i => Size(i)) }
+pub fn up_to(last: Size) -> List<Size> { List.filled_by(last + 1, i => Size(i)) }
 
 // Twelve levels stop at an "i" that could have been a numeral. Twelve more have these letters, and
 // then come 3,000 numbers.
@@ -110,7 +108,7 @@ fn rival_alphabets(letters: Str) -> Document {
 }
 
 // Adds a level of numbers inside the last item. They're doubtful if it is.
-fn Document.with_numbers(self, count: Size) -> Document {
+pub fn Document.with_numbers(self, count: Size) -> Document {
   last = @labels.size - 1
   Document {
     ..self,
@@ -118,73 +116,6 @@ fn Document.with_numbers(self, count: Size) -> Document {
     depths: @depths + List.filled(count, Size(@depths[last] + 1)),
     is_doubtful: @is_doubtful + List.filled(count, @is_doubtful[last]),
   }
-}
-
-// Draws a style whose symbols overlap, and a number whose label has 100,000 readings or more.
-fn draw_crowded_label(edit rng: Rng) -> (Style, Int) {
-  symbols: List<Text> = ["a", "aa", "aaa"].first_items(rng.between(2, 3)).map(run => copy run)
-  system: counters.System = if rng.chance(0.5) {
-    :alphabetic(symbols)
-  } else {
-    :positional(symbols)
-  }
-
-  plain = Style("crowded", system, max_splits: 100_000_000)
-  (is_padded, least) = (rng.chance(0.5), rng.between(100_000, 250_000))
-
-  var width = 1
-  loop {
-    style = if is_padded { plain.padded(width, "a") } else { plain }
-    readings = style.readings("a".repeat(width))
-    if readings.size >= least { return (style, readings[rng.below(readings.size)]) }
-    width += 1
-  }
-}
-
-// Draws a document whose outermost level has very many starts, with or without a level inside it.
-// Guessing says which starts fit.
-fn draw_many_starts(seed: u64) -> Document {
-  var rng = random.new(seed)
-  (outer, start) = draw_crowded_label(edit rng)
-  (letters, rival) = (alphabet("pq"), alphabet("qr"))
-  shows = Shows.all[rng.below(2)]
-
-  // A "q" by itself could also open a level in the rival alphabet.
-  var depths = List<Size>(), is_doubtful = List<Bool>()
-  for _ in 0..rng.between(1, 2) {
-    for item in 0..=rng.below(3) {
-      depths.push(min(item, 1))
-      is_doubtful.push(item == 2 and shows is :counter)
-    }
-  }
-
-  layout = Layout([Level { style: outer }, Level { style: letters, shows }], start)
-  labels = layout.label_items(depths)
-  guesses = guess(labels.filter(label => label.ends_with("a")), [outer])
-  Document {
-    name: "many starts {seed}",
-    labels,
-    styles: [outer, letters, rival],
-    depths,
-    is_doubtful,
-    start: guesses[0].numbers[0],
-    other_start_count: guesses.size - 1,
-  }
-}
-
-// Draws a document that either very many nestings or very many starts fit, and that then goes on
-// for thousands of labels.
-fn draw_costly(seed: u64) -> Document {
-  var rng = random.new(seed)
-  var order = up_to(Size(rng.between(8, 30)))
-  rng.shuffle(edit order)
-  opening = if seed % 3 == 0 { draw_many_starts(seed) } else { paired_doubts(order) }
-  Document {
-    ..opening,
-    name: "{opening.name}, and then numbers",
-    styles: opening.styles + [counters.decimal],
-    may_give_up: true,
-  }.with_numbers(Size(rng.between(1000, 5000)))
 }
 
 fn Document.require_that(self, holds: Bool, problem: Str) {
@@ -197,11 +128,11 @@ fn Document.recovery(self) -> Recovery {
   }
 }
 
-fn Document.check(self) {
+pub fn Document.check(self) {
   began = Clock.monotonic()
   found = @recovery() catch RecoveryError(problem) {
     Console.print("{@name}: gave up in {Clock.monotonic() - began}")
-    return @require_that(@may_give_up and problem is not :no_nesting(_), "{problem}")
+    return @require_that(@may_give_up and problem is :too_many_steps, "{problem}")
   }
 
   Console.print("{@name}: recovered in {Clock.monotonic() - began}")
@@ -213,8 +144,6 @@ fn Document.check(self) {
 }
 
 fn main() {
-  for seed in 0..6 { draw_costly(u64(seed)).check() }
-  for seed in 0..12 { draw_many_starts(u64(seed)).check() }
   for document in [padded_runs(), lone_label(), settled_start()] { document.check() }
   for last in [7, 20, 39] { paired_doubts(up_to(last)).check() }
   for letters in ["k", "ki"] { rival_alphabets(letters).check() }

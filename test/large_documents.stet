@@ -143,6 +143,15 @@ fn Document.check_refusal(self) {
   @require_that(false, "a wrong last label was accepted")
 }
 
+// With another style on offer there's a limit, but being long or deep doesn't count toward it.
+fn Document.check_free_steps(self) {
+  labels = Layout(@levels).label_items(@depths)
+  began = Clock.monotonic()
+  found = recover(labels, @styles + [decimal.padded(2, "0")], max_steps: 0)
+  @check_time(began, "recovered with no steps to spare")
+  @require_that(found.depths() == @depths, "the depths are wrong with another style on offer")
+}
+
 fn main() {
   for document in [
     sections(),
@@ -153,5 +162,6 @@ fn main() {
   ] {
     document.check_recovery()
     document.check_refusal()
+    document.check_free_steps()
   }
 }
