@@ -69,7 +69,11 @@ pub type Pool {
   claim every branch, states in @all_closed { @branches.get(states)?.0 == branch }
   claim every question, answer in @answers { question.is_answered_by(answer, @trees) }
 
-pub fn Pool.new(budget: Budget) -> Pool { Pool { budget } }
+pub fn Pool.new(budget: Budget) -> Pool {
+  claim result.is_limited() == budget.is_limited()
+
+  Pool { budget }
+}
 
 pub fn Pool.branch(self, states: States) -> Branch? {
   claim (result is not none) == (states >= 0 and @holds(states))
@@ -108,9 +112,15 @@ pub fn Pool.first_branches(self, states: States) -> List<Branch> {
 
 // Returns the set, its `others`, their `others` and so on, down to `no_slots` or `no_states`.
 pub fn Pool.tails(edit self, states: States) -> List<States> {
+  claim @extends(old self) and (succeeds or @is_limited())
+  claim if succeeds and (old self).holds(states) { @are_tails(result) and result[0] == states }
+
   var tails: List<States> = [states], left = states
   while @branch(left) is some(branch) {
     decreases left
+    invariant tails.size > 0 and tails[0] == states and tails[tails.size - 1] == left
+    invariant if @holds(states) { @holds(left) }
+    invariant every i in 1..tails.size { @has_others(tails[i - 1], tails[i]) }
 
     left = branch.others
     tails.push(left)
@@ -122,21 +132,33 @@ pub fn Pool.tails(edit self, states: States) -> List<States> {
 
 // Returns what follows this slot in a set's states that start with it, given the set's tails.
 pub fn Pool.after(self, tails: [States], slot: Slot) -> States {
+  proved require @are_tails(tails)
+  claim @holds(result)
+  claim every rest: State {
+    if @tree(tails[0]).has(:slot(slot, rest)) { @tree(result).has(rest) }
+  }
+
   at = tails.partition_point(tail => @branch(tail) is some(branch) and branch.slot < slot)
+  proof lower_slots_are_skipped(self, tails, slot, at)
   branch = @branch(tails[at]) else return no_states
+  prove branch.slot == slot or @tree(tails[at]).is_above(slot)
   if branch.slot == slot { branch.inner } else { no_states }
 }
 
 // Whether one of the states is the one with no slots.
 pub fn Pool.has_no_slots(edit self, states: States) -> Bool {
-  claim if succeeds { result == @tree(states).has(:end) }
+  proved require @holds(states)
+  claim @extends(old self)
+  claim if succeeds { result == @tree(states).has(:end) } else { @is_limited() }
 
-  @tails(states).last() == no_slots
+  tails = @tails(states)
+  proof end_is_in_every_tail(self, tails, tails.size - 1)
+  tails.last() == no_slots
 }
 
 // Returns the set that has each of these slots as a state by itself.
 pub fn Pool.singles(edit self, slots: [Slot]) -> States {
-  claim @extends(old self) and if succeeds { @holds(result) }
+  claim @extends(old self) and if succeeds { @holds(result) } else { @is_limited() }
   claim if succeeds {
     every slot in slots { @tree(result).has(:slot(slot, :end)) }
   }
@@ -152,11 +174,8 @@ pub fn Pool.singles(edit self, slots: [Slot]) -> States {
 // allow(may-not-terminate): each call is on a part of a set, so a state's size limits the depth.
 pub fn Pool.add(edit self, states: States, slot: Slot, inner: States) -> States {
   proved require @holds(states), @holds(inner)
-  claim @extends(old self) and if succeeds { @holds(result) }
-  claim if succeeds {
-    if result == no_states { inner == no_states }
-  }
-
+  claim @extends(old self) and if succeeds { @holds(result) } else { @is_limited() }
+  claim if succeeds and result == no_states { states == no_states and inner == no_states }
   claim if succeeds { @tree(result).includes(@tree(states)) }
   claim if succeeds {
     every rest: State {
@@ -176,7 +195,7 @@ pub fn Pool.add(edit self, states: States, slot: Slot, inner: States) -> States 
 // Returns the branch with other parts. They're usually the same ones, and then nothing is made.
 pub fn Pool.rebuilt(edit self, states: States, inner: States, others: States) -> States {
   proved require @holds(states), @holds(inner), @holds(others)
-  claim @extends(old self) and if succeeds { @holds(result) }
+  claim @extends(old self) and if succeeds { @holds(result) } else { @is_limited() }
   claim if succeeds { @tree(result).includes(@tree(others)) }
   claim if succeeds {
     every rest: State {
@@ -193,7 +212,7 @@ pub fn Pool.rebuilt(edit self, states: States, inner: States, others: States) ->
 
 fn Pool.make(edit self, slot: Slot, inner: States, others: States) -> States {
   proved require @holds(inner), @holds(others), inner != no_states, @tree(others).is_above(slot)
-  claim @extends(old self) and if succeeds { @holds(result) }
+  claim @extends(old self) and if succeeds { @holds(result) } else { @is_limited() }
   claim if succeeds { @tree(result) == :branch(slot, @tree(inner), @tree(others)) }
 
   branch = Branch { slot, inner, others }
@@ -218,14 +237,12 @@ fn Pool.make(edit self, slot: Slot, inner: States, others: States) -> States {
 
 pub fn Pool.union(edit self, one: States, other: States) -> States {
   proved require @holds(one), @holds(other)
-  claim @extends(old self) and if succeeds { @holds(result) }
+  claim @extends(old self) and if succeeds { @holds(result) } else { @is_limited() }
   claim if succeeds {
     @tree(result).includes(@tree(one)) and @tree(result).includes(@tree(other))
   }
 
-  claim if succeeds {
-    if result == no_states { one == no_states }
-  }
+  claim if succeeds and result == no_states { one == no_states and other == no_states }
 
   if one == other or one == no_states { return other }
   if other == no_states { return one }
@@ -234,6 +251,17 @@ pub fn Pool.union(edit self, one: States, other: States) -> States {
   // Take the lowest branch off either set, until there's only one set left.
   var taken = List<Branch>(), lower = one, higher = other
   while lower != higher and lower != no_states {
+    decreases lower + higher + 4
+    invariant @holds(lower) and @holds(higher) and higher != no_states
+    invariant every branch in taken { @holds(branch.inner) }
+    invariant every state: State {
+      if @tree(one).has(state) or @tree(other).has(state) {
+        @tree(lower).has(state)
+          or @tree(higher).has(state)
+          or any branch in taken { @is_first_in(branch, state) }
+      }
+    }
+
     if @starts_below(higher, lower) { swap(edit lower, edit higher) }
     branch = @branch(lower) else panic("two sets that differ can't both be no_slots")
     taken.push(branch)
@@ -242,7 +270,17 @@ pub fn Pool.union(edit self, one: States, other: States) -> States {
 
   @budget.spend(taken.size)
   var both = higher
-  for branch in reverse taken { both = @add(both, branch.slot, branch.inner) }
+  for at, branch in reverse taken {
+    invariant @extends(old self) and @holds(both) and both != no_states
+    invariant @tree(both).includes(@tree(higher))
+    invariant every i in at..taken.size {
+      every state: State {
+        if (old self).is_first_in(taken[i], state) { @tree(both).has(state) }
+      }
+    }
+
+    both = @add(both, branch.slot, branch.inner)
+  }
 
   prove @tree(both).includes(@tree(one)) and @tree(both).includes(@tree(other))
   @remember(:union(one, other), both)
@@ -258,14 +296,18 @@ fn Pool.starts_below(self, one: States, other: States) -> Bool {
 // allow(may-not-terminate): each call is on a part of a set, so a state's size limits the depth.
 pub fn Pool.closed(edit self, states: States) -> States {
   proved require @holds(states)
-  claim @extends(old self) and if succeeds { @holds(result) }
+  claim @extends(old self) and if succeeds { @holds(result) } else { @is_limited() }
   claim if succeeds { @tree(result).includes_closed(@tree(states)) }
 
   if states == no_states or @is_closed(states) { return states }
   if @answers.get(:closed(states)) is some(known) { return known }
 
+  tails = @tails(states)
   var closed = no_states
-  for tail in reverse @tails(states) {
+  for at, tail in reverse tails {
+    invariant @extends(old self) and @holds(closed)
+    invariant @tree(closed).includes_closed(@tree_at(tails, at))
+
     closed = match @branch(tail) {
       some(branch) => @add(closed, branch.slot.closed(), @closed(branch.inner))
       none => tail
@@ -287,7 +329,7 @@ fn Pool.is_closed(self, states: States) -> Bool {
 // allow(may-not-terminate): each call is on a part of a set, so a state's size limits the depth.
 pub fn Pool.shared(edit self, states: States, wanted: States, once_closed: Bool = false) -> States {
   proved require @holds(states), @holds(wanted)
-  claim @extends(old self) and if succeeds { @holds(result) }
+  claim @extends(old self) and if succeeds { @holds(result) } else { @is_limited() }
   claim if succeeds {
     @tree(result).includes_shared(@tree(states), @tree(wanted), once_closed)
   }
@@ -300,17 +342,32 @@ pub fn Pool.shared(edit self, states: States, wanted: States, once_closed: Bool 
   if states == wanted and (not once_closed or @is_closed(states)) { return states }
   if @answers.get(:shared(states, wanted, once_closed)) is some(known) { return known }
 
+  tails = @tails(states)
   wanted_tails = @tails(wanted)
   var shared = no_states
-  for tail in reverse @tails(states) {
+  for at, tail in reverse tails {
+    invariant @extends(old self)
+      and @holds(shared)
+      and @are_tails(tails)
+      and @are_tails(wanted_tails)
+    invariant @tree(shared).includes_shared(@tree_at(tails, at), @tree(wanted), once_closed)
+
     branch = @branch(tail) else {
-      shared = @shared(tail, wanted)
+      shared = @shared(tail, wanted, once_closed)
       continue
     }
 
     slot = if once_closed { branch.slot.closed() } else { branch.slot }
     inner = @shared(branch.inner, @after(wanted_tails, slot), once_closed)
     shared = @rebuilt(tail, inner, shared)
+    proof shared_branch(
+      @tree(shared),
+      branch.slot,
+      @tree(branch.inner),
+      @tree(branch.others),
+      @tree(wanted),
+      once_closed,
+    )
   }
 
   @remember(:shared(states, wanted, once_closed), shared)
@@ -319,7 +376,7 @@ pub fn Pool.shared(edit self, states: States, wanted: States, once_closed: Bool 
 // Returns those of the states that have this many open slots.
 // allow(may-not-terminate): each call is on a part of a set, so a state's size limits the depth.
 pub fn Pool.with_open(edit self, states: States, count: Int) -> States {
-  claim @extends(old self) and if succeeds { @holds(result) }
+  claim @extends(old self) and if succeeds { @holds(result) } else { @is_limited() }
 
   span = @span(states) else return no_states
   if count < span.fewest or count > span.most { return no_states }
@@ -328,6 +385,8 @@ pub fn Pool.with_open(edit self, states: States, count: Int) -> States {
 
   var kept = no_states
   for tail in reverse @tails(states) {
+    invariant @extends(old self) and @holds(kept)
+
     branch = @branch(tail) else {
       kept = @with_open(tail, count)
       continue
@@ -342,7 +401,8 @@ pub fn Pool.with_open(edit self, states: States, count: Int) -> States {
 
 fn Pool.remember(edit self, question: Question, answer: States) -> States {
   proved require question.is_answered_by(answer, @trees)
-  claim if succeeds { result == answer and @trees == old @trees }
+  claim @extends(old self) and @trees == old @trees
+  claim if succeeds { result == answer } else { @is_limited() }
 
   @budget.spend(steps_to_keep)
   @answers[question] = answer
@@ -429,4 +489,32 @@ pub spec fn Pool.holds(self, states: States) -> Bool { no_states <= states < @tr
 
 pub spec fn Pool.tree(self, states: States) -> Tree { tree_of(@trees, states) }
 
-pub spec fn Pool.extends(self, earlier: Pool) -> Bool { earlier.trees.is_prefix_of(@trees) }
+pub spec fn Pool.is_limited(self) -> Bool { @budget.is_limited() }
+
+pub spec fn Pool.extends(self, earlier: Pool) -> Bool {
+  earlier.trees.is_prefix_of(@trees) and @is_limited() == earlier.is_limited()
+}
+
+// Whether each set is the `others` of the one before it, and the last has no branches.
+pub spec fn Pool.are_tails(self, tails: [States]) -> Bool {
+  tails.size > 0
+    and no_states <= tails[tails.size - 1] < 0
+    and every i in 1..tails.size { @has_others(tails[i - 1], tails[i]) }
+}
+
+pub spec fn Pool.has_others(self, states: States, others: States) -> Bool {
+  @holds(others)
+    and @tree(states) is :branch(slot, _, rest)
+    and rest == @tree(others)
+    and rest.is_above(slot)
+}
+
+// There are no states after the last tail.
+pub spec fn Pool.tree_at(self, tails: [States], at: Int) -> Tree {
+  @tree(tails.get(at) else no_states)
+}
+
+// Whether the branch has the state, and not just among its `others`.
+spec fn Pool.is_first_in(self, branch: Branch, state: State) -> Bool {
+  state is :slot(slot, rest) and slot == branch.slot and @tree(branch.inner).has(rest)
+}

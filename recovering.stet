@@ -62,6 +62,10 @@ pub fn recover(
     problem is :too_many_splits and any style in styles { style.has_shared_spelling() }
   }
 
+  claim if fails RecoveryError.too_many_steps {
+    any style in styles { not common_styles.has(style) }
+  }
+
   // An item that isn't doubtful has the same depth in every nesting that fits.
   claim if succeeds {
     result.items.size == labels.size and every nesting: Nesting {
@@ -132,6 +136,9 @@ fn search_nestings(labels: [Str], styles: [Style], budget: Budget) -> (Search, L
     problem is :too_many_splits and any style in styles { style.has_shared_spelling() }
   }
 
+  claim if succeeds { result.0.pool.is_limited() == budget.is_limited() }
+  claim if fails OutOfSteps(_) { budget.is_limited() }
+
   var search = Search { forms: forms_of(styles), pool: Pool(budget) }
   search.start_label(no_states)
   var states = search.pool.singles(outermost_slots(search.forms, labels[0]))
@@ -140,6 +147,7 @@ fn search_nestings(labels: [Str], styles: [Style], budget: Budget) -> (Search, L
   var fitting = List<States>()
   for index, label in labels {
     invariant are_forms_of(search.forms, styles) and fitting.size == index
+    invariant search.pool.is_limited() == budget.is_limited()
     invariant search.keeps_item(states, labels, styles, max(index - 1, 0))
     invariant every i, each in fitting { search.keeps_item(each, labels, styles, i) }
 
@@ -158,6 +166,7 @@ fn search_nestings(labels: [Str], styles: [Style], budget: Budget) -> (Search, L
   for index in reverse 1..labels.size {
     // Dropping the states that lead nowhere loses no nesting that fits to the end.
     invariant search.keeps_nestings(fitting, labels, styles)
+    invariant search.pool.is_limited() == budget.is_limited()
 
     (before, after) = (fitting[index - 1], fitting[index])
     search.start_label(before)
@@ -175,7 +184,8 @@ data Choice { depth: Size, is_doubtful: Bool }
 fn Search.likeliest_depths(edit self, labels: [Str], fitting: [States]) -> (List<Choice>, States) {
   require labels.size == fitting.size
   proved require every states in fitting { @pool.holds(states) }
-  claim @extends(old self) and if succeeds { result.0.size == labels.size }
+  claim @extends(old self)
+    and if succeeds { result.0.size == labels.size } else { @pool.is_limited() }
   claim if succeeds {
     every i, choice in result.0 { choice.is_agreed(@pool.tree(fitting[i])) }
   }
@@ -220,7 +230,7 @@ fn Search.only_depth(self, states: States) -> Size? {
 
 // Continuing a deeper level beats continuing a shallower one, and either beats opening one.
 fn Search.likeliest_depth(edit self, states: States, last: Size) -> Size {
-  claim @extends(old self)
+  claim @extends(old self) and (succeeds or @pool.is_limited())
 
   for depth in reverse 0..last + 1 {
     if @pool.with_open(states, depth + 1) != no_states { return depth }

@@ -32,7 +32,7 @@ fn Search.start_label(edit self, states: States) {
 // Returns the states that the label could lead to from these.
 fn Search.follow(edit self, states: States, label: Str) -> States {
   proved require @pool.holds(states)
-  claim @extends(old self) and if succeeds { @pool.holds(result) }
+  claim @extends(old self) and if succeeds { @pool.holds(result) } else { @pool.is_limited() }
   claim if succeeds {
     every outside: Outside {
       if is_way_to_take(@forms, label, outside) {
@@ -62,7 +62,7 @@ fn Search.follow(edit self, states: States, label: Str) -> States {
 // allow(may-not-terminate): each call is on a part of a set, so a state's size limits the depth.
 fn Search.follow_inside(edit self, states: States, label: Str, outside: Outside) -> States {
   proved require @pool.holds(states), are_followed(@followed, @forms, @pool, label)
-  claim @extends(old self) and if succeeds { @pool.holds(result) }
+  claim @extends(old self) and if succeeds { @pool.holds(result) } else { @pool.is_limited() }
   claim are_followed(@followed, @forms, @pool, label)
   claim if succeeds {
     has_followed(@forms, @pool.tree(result), @pool.tree(states), label, outside)
@@ -71,8 +71,13 @@ fn Search.follow_inside(edit self, states: States, label: Str, outside: Outside)
   if states == no_states { return no_states }
   if @followed.get((states, outside)) is some(known) { return known }
 
+  tails = @pool.tails(states)
   var next = no_states
-  for tail in reverse @pool.tails(states) {
+  for at, tail in reverse tails {
+    invariant @extends(old self) and @pool.holds(next) and @pool.are_tails(tails)
+    invariant are_followed(@followed, @forms, @pool, label)
+    invariant has_followed(@forms, @pool.tree(next), @pool.tree_at(tails, at), label, outside)
+
     if @pool.branch(tail) is some(branch) {
       next = @follow_branch(branch, label, outside, next)
     } else if tail == no_slots {
@@ -94,11 +99,12 @@ fn Search.follow_branch(
   outside: Outside,
   found: States,
 ) -> States {
-  proved require @pool.holds(branch.inner), @pool.holds(branch.others)
+  proved require @pool.holds(branch.inner), @pool.holds(branch.others), @pool.holds(found)
+  proved require has_followed(@forms, @pool.tree(found), @pool.tree(branch.others), label, outside)
   proved require are_followed(@followed, @forms, @pool, label)
   spec states =
     Tree.branch(branch.slot, (old @pool).tree(branch.inner), (old @pool).tree(branch.others))
-  claim @extends(old self) and if succeeds { @pool.holds(result) }
+  claim @extends(old self) and if succeeds { @pool.holds(result) } else { @pool.is_limited() }
   claim are_followed(@followed, @forms, @pool, label)
   claim if succeeds {
     has_followed(@forms, @pool.tree(result), states, label, outside)
@@ -110,17 +116,29 @@ fn Search.follow_branch(
     next = @pool.add(next, counted, @pool.closed(inner))
   }
 
+  spec before = @pool.tree(next)
   if @form(slot).entered(slot, label, outside) is some(deeper) {
     next = @pool.add(next, slot, @follow_inside(inner, label, deeper))
   }
 
+  prove has_entered(@forms, @pool.tree(next), slot, @pool.tree(inner), label, outside)
+  proof followed_branch(
+    @forms,
+    @pool.tree(next),
+    before,
+    slot,
+    @pool.tree(inner),
+    @pool.tree(branch.others),
+    label,
+    outside,
+  )
   next
 }
 
 // Returns those of the states from which the label could lead to one that's wanted.
 fn Search.trace(edit self, states: States, label: Str, wanted: States) -> States {
   proved require @pool.holds(states), @pool.holds(wanted)
-  claim @extends(old self) and if succeeds { @pool.holds(result) }
+  claim @extends(old self) and if succeeds { @pool.holds(result) } else { @pool.is_limited() }
   claim if succeeds {
     every outside: Outside {
       if is_way_to_take(@forms, label, outside) {
@@ -161,7 +179,7 @@ fn Search.trace_inside(
   outside: Outside,
 ) -> States {
   proved require @pool.holds(states), @pool.holds(wanted), are_traced(@traced, @forms, @pool, label)
-  claim @extends(old self) and if succeeds { @pool.holds(result) }
+  claim @extends(old self) and if succeeds { @pool.holds(result) } else { @pool.is_limited() }
   claim are_traced(@traced, @forms, @pool, label)
   claim if succeeds {
     has_traced(@forms, @pool.tree(result), @pool.tree(states), label, @pool.tree(wanted), outside)
@@ -170,11 +188,40 @@ fn Search.trace_inside(
   if states == no_states or wanted == no_states { return no_states }
   if @traced.get((states, wanted, outside)) is some(known) { return known }
 
+  tails = @pool.tails(states)
   wanted_tails = @pool.tails(wanted)
   var kept = no_states
-  for tail in reverse @pool.tails(states) {
+  for at, tail in reverse tails {
+    invariant @extends(old self)
+      and @pool.holds(kept)
+      and @pool.are_tails(tails)
+      and @pool.are_tails(wanted_tails)
+    invariant are_traced(@traced, @forms, @pool, label)
+    invariant has_traced(
+      @forms,
+      @pool.tree(kept),
+      @pool.tree_at(tails, at),
+      label,
+      @pool.tree(wanted),
+      outside,
+    )
+
     if @pool.branch(tail) is some(branch) {
-      kept = @pool.rebuilt(tail, @trace_branch(branch, label, wanted_tails, outside), kept)
+      spec others = @pool.tree(kept)
+      inner = @trace_branch(branch, label, wanted_tails, outside)
+      kept = @pool.rebuilt(tail, inner, kept)
+      proof traced_branch(
+        @forms,
+        @pool.tree(kept),
+        @pool.tree(inner),
+        others,
+        branch.slot,
+        @pool.tree(branch.inner),
+        @pool.tree(branch.others),
+        label,
+        @pool.tree(wanted),
+        outside,
+      )
     } else if tail == no_slots and @can_open(label, wanted_tails, outside) {
       kept = no_slots
     }
@@ -187,7 +234,18 @@ fn Search.trace_inside(
 
 // Whether the label could open a new level, whose slot by itself is a state that's wanted.
 fn Search.can_open(edit self, label: Str, wanted_tails: [States], outside: Outside) -> Bool {
-  for tail in wanted_tails {
+  proved require @pool.are_tails(wanted_tails)
+  claim @extends(old self) and identical(@traced, old @traced) and (succeeds or @pool.is_limited())
+  claim if succeeds and not result {
+    lacks_new_slots(@forms, @pool.tree(wanted_tails[0]), label, outside)
+  }
+
+  for at, tail in wanted_tails {
+    invariant @extends(old self) and @pool.are_tails(wanted_tails)
+    invariant if lacks_new_slots(@forms, @pool.tree_at(wanted_tails, at), label, outside) {
+      lacks_new_slots(@forms, @pool.tree(wanted_tails[0]), label, outside)
+    }
+
     Branch { slot, inner, .. } = @pool.branch(tail) else continue
     if @form(slot).opened(slot.form, label, outside) == slot and @pool.has_no_slots(inner) {
       return true
@@ -205,10 +263,10 @@ fn Search.trace_branch(
   wanted_tails: [States],
   outside: Outside,
 ) -> States {
-  spec wanted = wanted_tails[0]
-  proved require @pool.holds(branch.inner), @pool.holds(wanted)
+  proved require @pool.holds(branch.inner), @pool.are_tails(wanted_tails)
   proved require are_traced(@traced, @forms, @pool, label)
-  claim @extends(old self) and if succeeds { @pool.holds(result) }
+  spec wanted = wanted_tails[0]
+  claim @extends(old self) and if succeeds { @pool.holds(result) } else { @pool.is_limited() }
   claim are_traced(@traced, @forms, @pool, label)
   claim if succeeds {
     has_traced_after(

@@ -44,6 +44,25 @@ proof fn is_above_lower_slots(tree: Tree, slot: Slot, lower: Slot) {
   claim if tree.is_above(slot) and lower < slot { tree.is_above(lower) }
 }
 
+proof fn lower_slots_are_skipped(pool: Pool, tails: [States], slot: Slot, at: Int) {
+  require pool.are_tails(tails), 0 <= at < tails.size
+  require at == 0 or (pool.tree(tails[at - 1]) is :branch(lower, _, _) and lower < slot)
+  decreases at
+  claim every rest: State {
+    if pool.tree(tails[0]).has(:slot(slot, rest)) { pool.tree(tails[at]).has(:slot(slot, rest)) }
+  }
+
+  if at > 0 { lower_slots_are_skipped(pool, tails, slot, at - 1) }
+}
+
+proof fn end_is_in_every_tail(pool: Pool, tails: [States], at: Int) {
+  require pool.are_tails(tails), 0 <= at < tails.size
+  decreases at
+  claim pool.tree(tails[at]).has(:end) == pool.tree(tails[0]).has(:end)
+
+  if at > 0 { end_is_in_every_tail(pool, tails, at - 1) }
+}
+
 proof fn shared_branch(
   shared: Tree,
   slot: Slot,

@@ -102,24 +102,31 @@ spec fn has_entered(
 proof fn followed_branch(
   forms: [Form],
   found: Tree,
-  uncounted: Tree,
+  unentered: Tree,
   slot: Slot,
   inner: Tree,
   others: Tree,
   label: [u8],
   outside: Outside,
 ) {
-  require has_followed(forms, uncounted, others, label, outside)
-  require has_entered(forms, uncounted, slot, inner, label, outside), found.includes(uncounted)
+  require has_followed(forms, unentered, others, label, outside)
+  require has_entered(forms, found, slot, inner, label, outside), found.includes(unentered)
   require every counted: Slot {
     every rest: State {
       if forms[slot.form].counts(slot, counted, label, outside) and inner.has(rest) {
-        found.has(:slot(counted, rest.closed()))
+        unentered.has(:slot(counted, rest.closed()))
       }
     }
   }
 
   claim has_followed(forms, found, :branch(slot, inner, others), label, outside)
+}
+
+// Whether the label can't open a new level whose slot by itself is one of the states.
+spec fn lacks_new_slots(forms: [Form], states: Tree, label: [u8], outside: Outside) -> Bool {
+  every slot: Slot {
+    if is_new(forms, slot, label, outside) { not states.has(:slot(slot, :end)) }
+  }
 }
 
 // This is has_traced for the states that follow one slot.
