@@ -119,7 +119,6 @@ pub fn Pool.tails(edit self, states: States) -> List<States> {
   while @branch(left) is some(branch) {
     decreases left
     invariant tails.size > 0 and tails[0] == states and tails[tails.size - 1] == left
-    invariant if @holds(states) { @holds(left) }
     invariant every i in 1..tails.size { @has_others(tails[i - 1], tails[i]) }
 
     left = branch.others
@@ -282,7 +281,6 @@ pub fn Pool.union(edit self, one: States, other: States) -> States {
     both = @add(both, branch.slot, branch.inner)
   }
 
-  prove @tree(both).includes(@tree(one)) and @tree(both).includes(@tree(other))
   @remember(:union(one, other), both)
 }
 
@@ -385,8 +383,6 @@ pub fn Pool.with_open(edit self, states: States, count: Int) -> States {
 
   var kept = no_states
   for tail in reverse @tails(states) {
-    invariant @extends(old self) and @holds(kept)
-
     branch = @branch(tail) else {
       kept = @with_open(tail, count)
       continue

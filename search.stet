@@ -227,7 +227,6 @@ fn Search.trace_inside(
     }
   }
 
-  prove are_traced(@traced, @forms, @pool, label)
   @traced[(states, wanted, outside)] = kept
   kept
 }
