@@ -160,3 +160,23 @@ test "recovery lists the other starts that a fill makes possible" {
   found = recover(["aab", "aac"], [lower_alpha.padded(3, "a")])
   expect found.layout.start == 2 and found.other_starts == [28, 704]
 }
+
+fn padding_of(style: Style) -> (Int, Text)? {
+  style.padding().map(padding => (Int(padding.width), Text(padding.fill)))
+}
+
+test "a padded guess or level can be told from a plain one of the same name" {
+  styles = common_styles + [two_digit()]
+  guesses = guess(["10.", "11."], styles)
+  expect guesses.map(found => found.style.name) == ["decimal", "decimal"]
+  expect guesses.map(found => padding_of(found.style)) == [none, (2, "0")]
+
+  levels = recover(["1.", "1.01", "1.02"], styles).layout.levels
+  expect levels.map(level => padding_of(level.style)) == [none, (2, "0")]
+}
+
+test "a style tells its own last padding, and not its fallback's" {
+  expect padding_of(lower_roman.padded(4, "_").wrapped("(", ")").padded(3, "·")) == (3, "·")
+  expect padding_of(decimal.padded(1, "0")) == (1, "0")
+  expect three_letters().padding() is none
+}
