@@ -180,3 +180,25 @@ test "a style tells its own last padding, and not its fallback's" {
   expect padding_of(decimal.padded(1, "0")) == (1, "0")
   expect three_letters().padding() is none
 }
+
+// Builds a style again from just what a caller can see of it.
+fn restored(style: Style) -> Style {
+  named = common_styles.first_where(each => each.name == style.name) else panic("it's a common one")
+  plain = named.wrapped(style.prefix, style.suffix)
+  if style.padding() is some(padding) { plain.padded(padding.width, padding.fill) } else { plain }
+}
+
+test "whichever guess is picked, what it shows is enough to save it" (
+  width: Width,
+  fill: Char,
+  number: u16,
+  other: Int,
+) {
+  offered = common_styles + common_styles.map(plain => plain.padded(width % 4 + 1, "{fill}"))
+  for style in offered {
+    for found in guess(["({style.write(number)})"], offered) {
+      saved = restored(found.style)
+      expect [1, Int(number), other].all(n => saved.write(n) == found.style.write(n))
+    }
+  }
+}
