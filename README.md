@@ -58,6 +58,7 @@ These are ready to use: `decimal`, `lower_roman` and `upper_roman` (1 to 3999), 
 | `style.is_reversible_over(range)` | Tries whether each of those numbers reads back as itself. |
 | `style.wrapped("(", ")")` | Returns the style with that text around its labels, in place of any that it had. |
 | `style.padded(3, "0")` | Returns the style with its counters filled out to that width, in place of any padding that it had. |
+| `style.padding()` | Returns its own `Padding { width, fill }`, or none if it was never padded. |
 
 A style is *reversible* if no two numbers of its range share a label. An alphabet with c, h and ch isn't, once it counts far enough to put c before h. If a fallback's label is also that of a number in the range, `read` returns the one in the range.
 
@@ -81,6 +82,7 @@ fn main() {
 
 - A negative sign counts toward the width and stays in front, as in -07. Wrapping doesn't count, and goes round the padded counter, whichever you give first.
 - The style keeps its name, and expresses the same numbers. One that goes to the fallback has the fallback's own padding, if it has any, so padded Roman numerals still write 0 as "0".
+- Two guesses can have the same name and wrapping, and differ only in `style.padding()`, so save that too. It's the last padding that the style was given, even a width of 1, and never its fallback's.
 - Reading is as strict as ever, so `two_digit` refuses "7" and "007".
 - A fill that's also a symbol or the sign can give two numbers one label. Letters padded to 2 with "a" write both 2 and 28 as "ab", which `read` calls `:ambiguous`. Reading searches from each place where the fill could end, and `max_splits` applies to each of those searches.
 
@@ -148,6 +150,7 @@ These hold for every style, padded or not, and every number and label. Only symb
 - A width and a fill are accepted exactly when they're valid, and nothing else about the style changes.
 - A padded counter is the plain one with just enough fill after its sign to reach the width, and nothing is cut off. The style expresses the same numbers, and writes the others as it did.
 - Only the last padding counts, and wrapping before it gives the same style as wrapping after it.
+- `padding()` returns the width and the fill that were last given, however the style is wrapped.
 - A declared style has no padding of its own, and without any, a counter is just its sign and its symbols.
 
 **Reading**

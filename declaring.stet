@@ -98,7 +98,7 @@ pub fn Style.new(
     result.own.negative == negative
       and result.own.max_symbols == max_symbols
       and result.own.max_splits == max_splits
-      and result.own.padding is none
+      and result.padding() is none
   }
 
   declared = system.notation()

@@ -176,6 +176,17 @@ pub proof fn wrapping_goes_round_padding(
   }
 }
 
+// A style tells the width and the fill that it was last given, however it's wrapped.
+pub proof fn padding_is_told(plain: Style, width: Int, fill: Str, prefix: Str, suffix: Str) {
+  claim if plain.padded(width, fill) returns padded {
+    padded.wrapped(prefix, suffix).padding() is some(told)
+      and told.width == width
+      and told.fill == fill
+  }
+
+  claim if plain.padding() is none { plain.wrapped(prefix, suffix).padding() is none }
+}
+
 // Without padding, a counter is just its sign and its symbols.
 pub proof fn unpadded_counter_has_no_fill(style: Style, number: Int) {
   require style.own.padding is none, style.own.expresses(number)

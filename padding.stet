@@ -5,9 +5,9 @@ part of counters
 const max_width = 1000
 
 // A character is a Unicode code point, both in the fill and when a counter is measured.
-type Width = Int where 1 <= it <= max_width
-type Fill = Text where it.char_count() == 1
-type Padding { width: Width, fill: Fill }
+pub type Width = Int where 1 <= it <= max_width
+pub type Fill = Text where it.char_count() == 1
+pub data Padding { width: Width, fill: Fill }
 
 // Returns this style with its own counters filled out to `width` characters, in place of any
 // padding that it had. A sign counts toward the width, and wrapping doesn't. What goes to the
@@ -30,6 +30,9 @@ pub fn Style.padded(self, width: Int, fill: Str) -> Style fails StyleError {
 
   Style { ..self, own: Tier { ..@own, padding } }
 }
+
+// Returns the style's own padding, or none if it was never padded. A fallback's doesn't count.
+pub fn Style.padding(self) -> Padding? { @own.padding }
 
 // Returns a counter with its fill, which goes between the sign and the symbols.
 fn Padding.apply(self, sign: Str, spelling: Str) -> Text {
