@@ -104,7 +104,7 @@ A `Level { style, shows }` shows its own `:counter`, which is the default, or it
 The guess with the smallest numbers is first, going by the one that's farthest from zero. So "i" is a letter after "h", a numeral before "ii", and by itself a numeral first and a letter second.
 
 ## Recovering and renumbering
-`recover(labels, styles = common_styles)` works out how a document is nested. It returns a `layout` with just the levels that are used, and `items`, which each have a `depth`, their `numbers` from the outermost level down, and `is_doubtful`.
+`recover(labels, styles = common_styles, max_steps = 40_000_000)` works out how a document is nested. It returns a `layout` with just the levels that are used, and `items`, which each have a `depth`, their `numbers` from the outermost level down, and `is_doubtful`.
 
 ```stet
 import docs/counters { recover }
@@ -132,14 +132,21 @@ If several fit, the first item whose depth differs decides. Continuing a level b
 
 An item is *doubtful* if two nestings that fit the whole document give it different depths, so check those against the text. In "(g) (h) (i)", the last could be a letter or a numeral, and a "(j)" after it would settle that. If the outermost style gives the first label to several numbers, `other_starts` has the others that fit.
 
-`recover` fails with `:empty`, or with `:no_nesting(index)` at the first label where the labels so far have no nesting, which is how to find a slip. Indexes start at 0. If the search for the first label's readings gives up, it fails as `guess` does, with the `ReadError` `:too_many_splits`.
+`recover` fails with `:empty`, or with `:no_nesting(index)` at the first label where the labels so far have no nesting, which is how to find a slip. Indexes start at 0. If the search for the first label's readings gives up, it fails as `guess` does, with the `ReadError` `:too_many_splits`. If too many nestings or starts fit, it gives up with `:too_many_steps`, which blames no label.
 
 **Limits.** Missing items, skipped levels and depths that change form aren't recovered. So "1. 3.", "1. 1.1.1" and "1. (a) 2. (i)" are each refused at their last label.
 
-Time and memory grow with the number of labels times their depth, and not with the number of nestings that fit. In the default styles, 100,000 labels take about a second for a contract, and about five if they're 30 levels deep and nearly all doubtful. At 1,000 levels deep they take over 20 seconds and 6 GB. As in an outline, `label_items` keeps a number for each level, even one that's skipped.
+### Time, memory and giving up
+In the default styles, time and memory grow with the number of labels times their depth, and recovery never gives up, however long or deep the document is. 100,000 labels take about a second for a contract, and about five if they're 30 levels deep and nearly all doubtful. At 1,000 levels deep they take over 20 seconds and 6 GB.
+
+Other styles can make even a short document cost far more. Alphabets that share letters can double the work with every few labels, and a first label with thousands of readings multiplies the work for each later one. So if you offer any style that isn't one of `common_styles`, recovery counts its steps, and gives up with `:too_many_steps` once it has taken more than `max_steps`. You can then call it again with a higher limit, or offer fewer styles. The limit never changes an answer.
+
+- **The default is 40,000,000 steps.** In an optimized build, reaching it takes up to about five seconds and 750 MB, and both grow in proportion to the limit. Steps are slower if counters are hundreds of characters long: at a width of 1,000, it takes about 15 seconds.
+- **Length and depth don't count toward it.** In each of its three passes over a label, recovery has 1,000 free steps, and 32 more for each open level and 12 for each style. What they cost is on top of the figures above, and they can't be saved for a later label.
+- **Finding the first label's readings doesn't count either.** `max_splits` limits that, so raising it also raises what recovery can cost.
 
 ## What's proved
-These hold for every style, padded or not, and every number and label. Only symbols that can run together in two ways, in a style or one of its fallbacks, can make a read, a guess or a recovery give up with `:too_many_splits`. A call can still run out of memory or stack, and REVIEWS.md has an example of each.
+These hold for every style, padded or not, and every number and label. Only symbols that can run together in two ways, in a style or one of its fallbacks, can make a read, a guess or a recovery give up with `:too_many_splits`. Nothing is proved about the time, memory or stack that a call takes, unless it's listed here.
 
 **Declaring and writing**
 - A declaration is accepted exactly when it's valid, and the style has the symbols, weights, range, sign and limits that were declared.
@@ -180,7 +187,8 @@ These hold for every style, padded or not, and every number and label. Only symb
 - A document is refused exactly when a count would pass the largest Int, and at the first such item.
 
 **Recovery**
-- If any nesting fits, the document isn't refused, unless a search gives up. It isn't proved that the call can't panic instead.
+- If any nesting fits, the document isn't refused, unless recovery gives up with `:too_many_splits` or `:too_many_steps`. It isn't proved that the call can't panic instead.
+- It never fails with `:too_many_steps` if every style that's offered is one of `common_styles`.
 - If a document is refused at a label, no nesting fits the labels up to and including that one. It's called `:empty` exactly when it is.
 - There's an item for each label, and one that isn't doubtful has the same depth in every nesting that fits.
 - Labelling the recovered depths with the recovered layout gives back every label. That's checked on every call, which would panic sooner than return anything else.
@@ -197,4 +205,4 @@ No index or sum in the package is out of range, unless an outline counts past th
 - Which level's failure a multilevel label gets if several would fail, and the numbers that its `:ambiguous` lists.
 - That an outline's `label_items` counts correctly.
 - The rest of recovery: that the nesting it returns keeps to the other rules of fitting, is the preferred one and has no unused levels; the items' `numbers` and `other_starts`; that a doubtful item really has two depths; and that a refusal isn't later than it should be. Generated documents are compared with a model that lists every nesting.
-- How long recovery takes, by a script that runs documents of 100,000 labels.
+- How long recovery takes, how much memory it needs and when it gives up. Scripts run documents of 100,000 labels, and short ones that very many nestings or starts fit. That the default styles have no document whose cost runs away is only what searching for one has shown.
