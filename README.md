@@ -55,12 +55,14 @@ These are ready to use: `decimal`, `lower_roman` and `upper_roman` (1 to 3999), 
 | `style.can_express(n)` | Says whether that label is the style's own, and not its fallback's. |
 | `style.read(label)` | Returns the number that's written exactly so. It fails with `:not_a_label`, `:ambiguous(numbers)` or `:too_many_splits`. |
 | `style.readings(label)` | Returns every number that's written exactly so. |
-| `style.is_reversible_over(range)` | Tries whether each of those numbers reads back as itself. |
+| `style.is_reversible_over(range)` | Tries whether each of those numbers reads back as itself. It writes and reads every label, and costs that much. |
 | `style.wrapped("(", ")")` | Returns the style with that text around its labels, in place of any that it had. |
 | `style.padded(3, "0")` | Returns the style with its counters filled out to that width, in place of any padding that it had. |
 | `style.padding()` | Returns its own `Padding { width, fill }`, or none if it was never padded. |
 
 A style is *reversible* if no two numbers of its range share a label. An alphabet with c, h and ch isn't, once it counts far enough to put c before h. If a fallback's label is also that of a number in the range, `read` returns the one in the range.
+
+A high `max_symbols` doesn't make a call build a huge label that it neither takes nor returns, except for `is_reversible_over`. Checking just the number 500,000,000 in a one-mark tally with no symbol limit takes over ten seconds and 8 GB, so keep its range to numbers whose labels you could afford to write.
 
 ## Padding
 `style.padded(width, fill)` puts the fill in front of a counter until it's `width` characters long, and never cuts a longer one. A character is a Unicode code point. It fails with a `StyleError` unless the width is from 1 to 1,000 and the fill is one character.
@@ -200,7 +202,7 @@ No index or sum in the package is out of range, unless an outline counts past th
 - The ready-made styles: each of their symbols, and that they're reversible.
 - The defaults of the options, which `StyleError` an invalid declaration or padding gets, and the wording of each failure.
 - The exact step at which reading gives up.
-- How long calls take: that a high `max_symbols` doesn't make one build a huge label that it neither takes nor returns, that a label longer than the width isn't searched again for fill, and that `guess` doesn't search a label again for each reading of another.
+- How long calls take: that a high `max_symbols` doesn't make one build a huge label that it neither takes nor returns (`is_reversible_over` does), that a label longer than the width isn't searched again for fill, and that `guess` doesn't search a label again for each reading of another.
 - Which punctuation `guess` recognizes, the order of guesses that tie, which later numbers it picks for a list with gaps that starts in the fallback, and that it gives only one guess for each style, punctuation and first number. Generated lists are compared with a model that tries every numbering.
 - Which level's failure a multilevel label gets if several would fail, and the numbers that its `:ambiguous` lists.
 - That an outline's `label_items` counts correctly.

@@ -116,7 +116,8 @@ fn Style.with_label(self, candidates: [Int], label: Str) -> List<Int> {
   candidates.filter(number => @is_written_as(number, label))
 }
 
-// Returns whether each of these numbers reads back as itself. It tries them one by one.
+// Returns whether each of these numbers reads back as itself. It writes and reads each of their
+// labels, however long they are.
 pub fn Style.is_reversible_over(self, numbers: Range) -> Bool {
   spec all_read_back = every number in numbers.from..=numbers.to { @reads_as(number, number) }
 

@@ -1,4 +1,5 @@
-// A high max_symbols lets a style write very long labels. Nothing else should have to build them.
+// A high max_symbols lets a style write very long labels. Nothing else should have to build them,
+// apart from is_reversible_over.
 
 import counters { Numbering, Range, Style, System, each_char, guess }
 
