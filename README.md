@@ -100,6 +100,10 @@ A `Level { style, shows }` shows its own `:counter`, which is the default, or it
 
 `layout.label_items(depths)` numbers a document as an outline does. It fails with `:count_too_large(index)` if an item would count past the largest Int.
 
+**Limits**
+- Below a layout's last level, labels can repeat. A flat list's layout labels the depths 0 1 0 as `1. 1. 2.`, which `recover` refuses. Before you nest deeper, add a level for each new depth, as in `Layout(layout.levels + [Level { style: lower_alpha.wrapped("(", ")") }], layout.start)`, or end with one that shows its `:path`.
+- Labelling takes memory for every level down to an item's depth, even one that's skipped, in a layout or an outline. One item at depth 2^50 ends the program. So put a bound on depths that come from a file, such as the number of levels that your documents may have, and refuse the rest before you call `label_items`.
+
 ## Guessing
 `guess(labels, styles = common_styles, numbering = :consecutive)` returns each style that fits, with the items' numbers. Pass `numbering: :with_gaps` if items may be missing. It recognizes the punctuation in `1.`, `1)`, `1:`, `(1)` and `[1]`.
 
@@ -136,7 +140,11 @@ An item is *doubtful* if two nestings that fit the whole document give it differ
 
 `recover` fails with `:empty`, or with `:no_nesting(index)` at the first label where the labels so far have no nesting, which is how to find a slip. Indexes start at 0. If the search for the first label's readings gives up, it fails as `guess` does, with the `ReadError` `:too_many_splits`. If too many nestings or starts fit, it gives up with `:too_many_steps`, which blames no label.
 
-**Limits.** Missing items, skipped levels and depths that change form aren't recovered. So "1. 3.", "1. 1.1.1" and "1. (a) 2. (i)" are each refused at their last label.
+**Limits**
+- Missing items, skipped levels and depths that change form aren't recovered. So "1. 3.", "1. 1.1.1" and "1. (a) 2. (i)" are each refused at their last label.
+- A first label can be any number in letters, so a slip there may go unnoticed. `I. I. II.` is recovered as the letter I with two numerals under it, and `NOTE 1. 2.` starts at 256,729, with nothing doubtful. Check that `layout.start` is what you'd expect, or offer only the styles that the document may use. With just `[upper_roman, decimal]`, both are refused.
+- `1.1 1.2 2.1` is refused without its sections' labels, since the outermost level shows its counter. Put them in first, as in `1 1.1 1.2 2 2.1`.
+- A level that starts at `(aa)`, as in `1. (aa) (bb)`, is refused in the default styles, since none of them writes 1 so. Offer one that does, such as `Style("doubled", :symbolic(["aa", "bb", "cc"]))` with the rest of the alphabet.
 
 ### Time, memory and giving up
 In the default styles, time and memory grow with the number of labels times their depth, and recovery never gives up, however long or deep the document is. 100,000 labels take about a second for a contract, and about five if they're 30 levels deep and nearly all doubtful. At 1,000 levels deep they take over 20 seconds and 6 GB.
