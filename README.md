@@ -153,7 +153,7 @@ Other styles can make even a short document cost far more. Alphabets that share 
 
 - **The default is 40,000,000 steps.** In an optimized build, reaching it takes up to about five seconds and 750 MB, and both grow in proportion to the limit. Steps are slower if counters are hundreds of characters long: at a width of 1,000, it takes about 15 seconds.
 - **Length and depth don't count toward it.** In each of its three passes over a label, recovery has 1,000 free steps, and 32 more for each open level and 12 for each style. What they cost is on top of the figures above, and they can't be saved for a later label.
-- **Finding the first label's readings doesn't count either.** `max_splits` limits that, so raising it also raises what recovery can cost.
+- **Finding the first label's readings doesn't count either.** `max_splits` limits that, so raising it also raises what recovery can cost, by about 170 MB for each million readings.
 
 ## What's proved
 These hold for every style, padded or not, and every number and label. Only symbols that can run together in two ways, in a style or one of its fallbacks, can make a read, a guess or a recovery give up with `:too_many_splits`. Nothing is proved about the time, memory or stack that a call takes, unless it's listed here.

@@ -169,8 +169,8 @@ pub fn Pool.singles(edit self, slots: [Slot]) -> States {
 }
 
 // Returns `states`, along with each of `inner` with the slot put before it. This is quick unless
-// they have a lower first slot, so build a set from its highest slot down.
-// allow(may-not-terminate): each call is on a part of a set, so a state's size limits the depth.
+// they have a lower first slot, so build a set from its highest slot down, as `union` does.
+// allow(may-not-terminate): a call from `union` only leads back to it for sets a level further in.
 pub fn Pool.add(edit self, states: States, slot: Slot, inner: States) -> States {
   proved require @holds(states), @holds(inner)
   claim @extends(old self) and if succeeds { @holds(result) } else { @is_limited() }
