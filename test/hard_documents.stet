@@ -7,7 +7,7 @@ import tasks
 // Scripts aren't optimized, which makes them about three times as slow.
 const bounds = tasks.Limits { cpu: :total(30s), memory: 1_000_000_000 }
 
-// A document, and what the rules say of it. drawn_documents.stet makes more of them.
+// A document, and what the rules say of it. Other scripts draw more of them.
 pub data Document {
   name: Text,
   labels: List<Text>,

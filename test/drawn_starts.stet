@@ -1,9 +1,9 @@
-// Draws documents that very many starts or nestings fit, and holds them to the same bounds as those
+// Draws documents that very many starts fit, and holds them to the same bounds as those
 // in hard_documents.stet.
 
 import counters { Layout, Level, Shows, Style, guess }
 import random { Rng }
-import ./hard_documents { Document, alphabet, paired_doubts, up_to }
+import ./hard_documents { Document, alphabet }
 
 // Draws a style whose symbols overlap, and a number whose label has 100,000 readings or more.
 fn draw_crowded_label(edit rng: Rng) -> (Style, Int) {
@@ -28,7 +28,7 @@ fn draw_crowded_label(edit rng: Rng) -> (Style, Int) {
 
 // Draws a document whose outermost level has very many starts, with or without a level inside it.
 // Guessing says which starts fit.
-fn draw_many_starts(seed: u64) -> Document {
+pub fn draw_many_starts(seed: u64) -> Document {
   var rng = random.new(seed)
   (outer, start) = draw_crowded_label(edit rng)
   (letters, rival) = (alphabet("pq"), alphabet("qr"))
@@ -57,22 +57,6 @@ fn draw_many_starts(seed: u64) -> Document {
   }
 }
 
-// Draws a document that either very many nestings or very many starts fit, and that then goes on
-// for thousands of labels.
-fn draw_costly(seed: u64) -> Document {
-  var rng = random.new(seed)
-  var order = up_to(Size(rng.between(8, 30)))
-  rng.shuffle(edit order)
-  opening = if seed % 3 == 0 { draw_many_starts(seed) } else { paired_doubts(order) }
-  Document {
-    ..opening,
-    name: "{opening.name}, and then numbers",
-    styles: opening.styles + [counters.decimal],
-    may_give_up: true,
-  }.with_numbers(Size(rng.between(1000, 5000)))
-}
-
 fn main() {
   for seed in 0..12 { draw_many_starts(u64(seed)).check() }
-  for seed in 0..6 { draw_costly(u64(seed)).check() }
 }
