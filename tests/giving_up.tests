@@ -43,6 +43,18 @@ test "whatever the limit, the answer or the refusal is exact unless it gives up"
   expect found.items.map(item => item.is_doubtful) == List.filled_by(labels.size, i => i > 0)
 }
 
+test "a slip is only reported if recovery reaches it within the limit" {
+  (labels, with_decimal) = paired_doubts(8)
+  styles = with_decimal[1..]
+  expect recover(labels + ["?"], styles) fails :no_nesting(32)
+  expect recover(labels + ["?"], styles, max_steps: 0) fails :too_many_steps
+
+  var early = labels
+  early.insert(2, "?")
+  expect recover(early, styles) fails :no_nesting(2)
+  expect recover(early, styles, max_steps: 0) fails :no_nesting(2)
+}
+
 test "starts count toward the limit as nestings do" {
   runs = Style("runs", :alphabetic(["a", "aa"]))
   expect recover(["a".repeat(15)], [runs], max_steps: 1000) fails :too_many_steps

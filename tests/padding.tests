@@ -147,6 +147,14 @@ test "a padded style is guessed only if it's offered" {
   expect guess(list).is_empty()
 }
 
+test "a padded list with gaps is guessed only if each label has all of its fill" {
+  styles = [decimal.padded(4, "0")]
+  list = ["[0001]", "[0005]", "[0010]"]
+  expect guess(list, styles, :with_gaps).map(found => found.numbers) == [[1, 5, 10]]
+  expect guess(list, styles).is_empty()
+  expect guess(["[0001]", "[005]", "[0010]"], styles, :with_gaps).is_empty()
+}
+
 test "a contract with padded sections is recovered and renumbered" {
   contract = ["1.", "1.01", "1.02", "(a)", "2.", "2.01"]
   found = recover(contract, common_styles + [two_digit()])
@@ -159,6 +167,30 @@ test "a contract with padded sections is recovered and renumbered" {
 test "recovery lists the other starts that a fill makes possible" {
   found = recover(["aab", "aac"], [lower_alpha.padded(3, "a")])
   expect found.layout.start == 2 and found.other_starts == [28, 704]
+}
+
+test "a later label settles a start whose sign could be fill" {
+  styles = [decimal.padded(3, "-")]
+  alone = recover(["--7"], styles)
+  expect alone.layout.start == -7 and alone.other_starts == [7]
+
+  (next, start) = each(("--8", 7), ("--6", -7))
+  found = recover(["--7", next], styles)
+  expect found.layout.start == start and found.other_starts.is_empty()
+}
+
+test "a recovered level may run on into a padded fallback, but can't start there" {
+  found = recover(["b)", "c)", "04)", "05)"], [three_letters()])
+  expect found.depths() == [0, 0, 0, 0] and found.layout.levels.size == 1
+  expect found.layout.start == 2
+  expect found.layout.label_items([0, 0, 0, 0, 0]).join(" ") == "b) c) 04) 05) 06)"
+  expect recover(["04)", "05)"], [three_letters()]) fails :no_nesting(0)
+}
+
+test "a padded document is recovered and renumbered from below zero" {
+  found = recover(["-01.", "000.", "000.001", "001."], [decimal.padded(3, "0")])
+  expect found.layout.start == -1 and found.depths() == [0, 0, 1, 0]
+  expect found.layout.label_items([0, 1, 0, 0, 1]).join(" ") == "-01. -01.001 000. 001. 001.001"
 }
 
 fn padding_of(style: Style) -> (Int, Text)? {

@@ -4,6 +4,13 @@ test "every Roman numeral reads back" {
   expect upper_roman.is_reversible_over(Range { from: -5, to: 4005 })
 }
 
+test "reversibility is checked at either end of the integers, and over no numbers" {
+  (smallest, largest) = (Int.min_value(), Int.max_value())
+  expect decimal.is_reversible_over(Range { from: largest - 1, to: largest })
+  expect lower_alpha.is_reversible_over(Range { from: smallest, to: smallest + 1 })
+  expect decimal.is_reversible_over(Range { from: 2, to: 1 })
+}
+
 test "any number reads back from the common styles" (number: Int) {
   for style in [
     decimal,

@@ -30,6 +30,21 @@ test "a contract's counters and paths are recovered" {
   expect found.layout.label_items(found.depths()).join(" ") == labels
 }
 
+test "a seven-level outline is recovered and renumbered" {
+  found = recovered("I. A. 1. a. (1) (a) (i) (ii) B. II.")
+  expect found.depths() == [0, 1, 2, 3, 4, 5, 6, 6, 1, 0]
+  expect not found.items.any(item => item.is_doubtful)
+  expect found.layout.label_items([0, 1, 1, 2, 3, 4, 5, 6, 0, 1]).join(" ")
+    == "I. A. B. 1. a. (1) (a) (i) II. A."
+}
+
+test "so are Greek letters with footnote marks under them" {
+  found = recovered("α) * † β) *")
+  expect found.depths() == [0, 1, 1, 0, 1]
+  expect levels_of(found) == ["lower-greek) counter", "footnotes counter"]
+  expect found.layout.label_items([0, 1, 1, 1, 1, 1, 1, 1, 0]).join(" ") == "α) * † ‡ § ‖ ¶ ** β)"
+}
+
 test "later labels settle whether (i) is a letter or a numeral" {
   expect numbers_of("(h) (i) (i) (ii) (j)") == "8 9 9,1 9,2 10"
   expect recovered("(h) (i) (i) (ii) (j)").layout.start == 8
