@@ -4,7 +4,8 @@
 import counters
 import random
 import ./drawn_starts { draw_many_starts }
-import ./hard_documents { Document, paired_doubts, up_to }
+import ./hard_documents { Document, paired_document }
+import ./support/samples { up_to }
 
 // Draws a document that either very many nestings or very many starts fit, and that then goes on
 // for thousands of labels.
@@ -12,7 +13,7 @@ fn draw_costly(seed: u64) -> Document {
   var rng = random.new(seed)
   var order = up_to(Size(rng.between(8, 30)))
   rng.shuffle(edit order)
-  opening = if seed % 3 == 0 { draw_many_starts(seed) } else { paired_doubts(order) }
+  opening = if seed % 3 == 0 { draw_many_starts(seed) } else { paired_document(order) }
   Document {
     ..opening,
     name: "{opening.name}, and then numbers",

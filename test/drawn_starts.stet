@@ -3,7 +3,8 @@
 
 import counters { Layout, Level, Shows, Style, guess }
 import random { Rng }
-import ./hard_documents { Document, alphabet }
+import ./hard_documents { Document }
+import ./support/samples { alphabet }
 
 // Draws a style whose symbols overlap, and a number whose label has 100,000 readings or more.
 fn draw_crowded_label(edit rng: Rng) -> (Style, Int) {

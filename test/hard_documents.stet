@@ -3,6 +3,7 @@
 
 import counters { Recovery, RecoveryError, Style, common_styles, each_char, recover }
 import tasks
+import ./support/samples { alphabet, paired_doubts, punctuation, runs, up_to }
 
 // Scripts aren't optimized, which makes them about three times as slow.
 const bounds = tasks.Limits { cpu: :total(30s), memory: 1_000_000_000 }
@@ -25,10 +26,6 @@ Wrong is Shown {
   fn text(self) -> Text { "{@document}: {@problem}" }
 }
 
-fn runs(max_splits: Size = 100_000) -> Style {
-  Style("runs", :alphabetic(["a", "aa"]), max_splits: max_splits)
-}
-
 fn flat_list(name: Str, labels: [Text], style: Style) -> Document {
   Document {
     name,
@@ -42,7 +39,7 @@ fn flat_list(name: Str, labels: [Text], style: Style) -> Document {
 // The first label has 317,811 readings, and the second follows only one of them.
 fn settled_start() -> Document {
   labels: List<Text> = ["a".repeat(27), "a".repeat(15)]
-  Document { ..flat_list("settled start", labels, runs(1_000_000)), start: 24_574 }
+  Document { ..flat_list("settled start", labels, runs(max_splits: 1_000_000)), start: 24_574 }
 }
 
 // All 30 labels are 22 a's.
@@ -54,25 +51,14 @@ fn padded_runs() -> Document {
 
 fn lone_label() -> Document {
   Document {
-    ..flat_list("lone label", ["a".repeat(26)], runs(10_000_000)),
+    ..flat_list("lone label", ["a".repeat(26)], runs(max_splits: 10_000_000)),
     start: 16_382,
     other_start_count: 196_417,
   }
 }
 
-pub fn alphabet(letters: Str) -> Style { Style(letters, :alphabetic(each_char(letters))) }
-
-// Each "x" could continue a level or open one, but only one of the two with the same digits can
-// open one. The first half has the digits from 0 up, and the second has them in this order.
-pub fn paired_doubts(order: [Size]) -> Document {
-  var styles = List<Style>(), labels = List<Text>()
-  for i in 0..order.size {
-    for letters in ["ax", "bx", "xy"] { styles.push(alphabet(letters).wrapped("", "{i}")) }
-    labels += ["a{i}", "x{i}"]
-  }
-
-  for i in order { labels += ["b{i}", "x{i}"] }
-
+pub fn paired_document(order: [Size]) -> Document {
+  (labels, styles) = paired_doubts(order)
   Document {
     name: "{order.size} paired doubts",
     labels,
@@ -83,14 +69,12 @@ pub fn paired_doubts(order: [Size]) -> Document {
   }
 }
 
-pub fn up_to(last: Size) -> List<Size> { List.filled_by(last + 1, i => Size(i)) }
-
 // Twelve levels stop at an "i" that could have been a numeral. Twelve more have these letters, and
 // then come 3,000 numbers.
 fn rival_alphabets(letters: Str) -> Document {
   var labels = List<Text>(), depths = List<Size>(), depth: Size = 0
   for run in ["abcdefghi", "ABCDEFGHI", letters, letters.upper_ascii()] {
-    for (before, after) in [("", ""), ("", "."), ("", ")"), ("", ":"), ("(", ")"), ("[", "]")] {
+    for (before, after) in punctuation {
       for letter in each_char(run) { labels.push(before + letter + after) }
       depths.grow_to(labels.size, depth)
       depth += 1
@@ -145,6 +129,6 @@ pub fn Document.check(self) {
 
 fn main() {
   for document in [padded_runs(), lone_label(), settled_start()] { document.check() }
-  for last in [7, 20, 39] { paired_doubts(up_to(last)).check() }
+  for last in [7, 20, 39] { paired_document(up_to(last)).check() }
   for letters in ["k", "ki"] { rival_alphabets(letters).check() }
 }

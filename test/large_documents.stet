@@ -3,20 +3,12 @@
 import counters {
   Layout, Level, RecoveryError, Style, common_styles, decimal, lower_alpha, recover, upper_alpha,
 }
+import ./support/samples { punctuation }
 
 const size = 100_000
 
 // Each takes under ten seconds. This leaves room for a slow or busy machine.
 const time_limit = 60s
-
-const punctuation: List<(Text, Text)> = [
-  ("", ""),
-  ("", "."),
-  ("", ")"),
-  ("", ":"),
-  ("(", ")"),
-  ("[", "]"),
-]
 
 data Document {
   name: Text,

@@ -1,25 +1,11 @@
 // Recovery's limit on steps. test/hard_documents.stet has the documents that reach the default one.
 
-import counters { RecoveryError, Style, decimal, each_char, recover }
-
-// Only one of the two labels "x0" can open a level, and so on, so each pair doubles the work.
-fn paired_doubts(pairs: Int) -> (List<Text>, List<Style>) {
-  var labels = List<Text>(), styles: List<Style> = [decimal]
-  for i in 0..pairs {
-    for letters in ["ax", "bx", "xy"] {
-      styles.push(Style(letters, :alphabetic(each_char(letters))).wrapped("", "{i}"))
-    }
-  }
-
-  for first in ["a", "b"] {
-    for i in 0..pairs { labels += ["{first}{i}", "x{i}"] }
-  }
-
-  (labels, styles)
-}
+import counters { RecoveryError, decimal, recover }
+import ../test/support/samples { paired_doubts, runs, up_to }
 
 test "recovery gives up at its limit, and answers once that's raised" {
-  (labels, styles) = paired_doubts(8)
+  (labels, paired) = paired_doubts(up_to(7))
+  styles = [decimal] + paired
   expect recover(labels, styles, max_steps: 10_000) fails :too_many_steps
   found = recover(labels, styles, max_steps: each(100_000, 1 << 56))
   expect found.depths() == List.filled_by(labels.size, i => Size(i / 2))
@@ -31,7 +17,8 @@ test "whatever the limit, the answer or the refusal is exact unless it gives up"
   max_steps: Limit,
   has_slip: Bool,
 ) {
-  (fitting, styles) = paired_doubts(7)
+  (fitting, paired) = paired_doubts(up_to(6))
+  styles = [decimal] + paired
   labels = if has_slip { fitting + ["2"] } else { fitting }
   found = recover(labels, styles, max_steps) catch RecoveryError(problem) {
     expect problem is :too_many_steps or (has_slip and problem == :no_nesting(fitting.size))
@@ -44,8 +31,7 @@ test "whatever the limit, the answer or the refusal is exact unless it gives up"
 }
 
 test "a slip is only reported if recovery reaches it within the limit" {
-  (labels, with_decimal) = paired_doubts(8)
-  styles = with_decimal[1..]
+  (labels, styles) = paired_doubts(up_to(7))
   expect recover(labels + ["?"], styles) fails :no_nesting(32)
   expect recover(labels + ["?"], styles, max_steps: 0) fails :too_many_steps
 
@@ -56,13 +42,13 @@ test "a slip is only reported if recovery reaches it within the limit" {
 }
 
 test "starts count toward the limit as nestings do" {
-  runs = Style("runs", :alphabetic(["a", "aa"]))
-  expect recover(["a".repeat(15)], [runs], max_steps: 1000) fails :too_many_steps
-  expect recover(["a".repeat(15)], [runs], max_steps: 10_000).other_starts.size == 986
+  expect recover(["a".repeat(15)], [runs()], max_steps: 1000) fails :too_many_steps
+  expect recover(["a".repeat(15)], [runs()], max_steps: 10_000).other_starts.size == 986
 }
 
 test "an easy beginning costs nothing, and saves up nothing for later" {
-  (hard, styles) = paired_doubts(8)
+  (hard, paired) = paired_doubts(up_to(7))
+  styles = [decimal] + paired
   easy = List.filled_by(1000, i => "{i + 1}")
   expect recover(easy, styles, max_steps: 0).items.size == 1000
   expect recover(easy + hard, styles, max_steps: 10_000) fails :too_many_steps

@@ -1,4 +1,5 @@
 import counters { Guess, Numbering, Range, Style, common_styles, guess }
+import ../test/support/samples { runs }
 
 fn summary(guesses: [Guess]) -> Text {
   guesses.map(found => "{found.style.name} {found.numbers}").join("; ")
@@ -101,27 +102,26 @@ test "ties keep the order of the styles" {
 }
 
 test "guessing fails if a style's search gives up, since that style might have fit" {
-  runs = Style("runs", :alphabetic(["a", "aa"]), max_splits: 0)
-  expect guess(["aaa"], [counters.lower_alpha, runs]) fails :too_many_splits
-  expect guess(["a", "aaa"], [runs], :with_gaps) fails :too_many_splits
+  hasty = runs(max_splits: 0)
+  expect guess(["aaa"], [counters.lower_alpha, hasty]) fails :too_many_splits
+  expect guess(["a", "aaa"], [hasty], :with_gaps) fails :too_many_splits
 }
 
 test "two short labels with many readings can't make guessing hang" {
-  runs = Style("runs", :alphabetic(["a", "aa"]))
-  expect guess(["a".repeat(20), "a".repeat(21)], [runs], :with_gaps).size == 10_946
+  expect guess(["a".repeat(20), "a".repeat(21)], [runs()], :with_gaps).size == 10_946
 }
 
 // Each label has thousands of readings. There's time to search for them once, but not once for each
 // reading of another label.
 test "guessing takes about as long as reading each label once" {
-  runs = Style("runs", :alphabetic(["a", "aa"]))
-  style = each(runs, Style("odd", :additive([(9_999_999, "*")]), fallback: runs))
+  plain = runs()
+  style = each(plain, Style("odd", :additive([(9_999_999, "*")]), fallback: plain))
   labels = List.filled_by(each(2, 3), i => "a".repeat(18 + i))
   numbering = each(Numbering.all)
 
   // Each reading has a higher one in the next label, but it needn't be the very next number.
-  starts = runs.readings(labels[0]).filter(start => {
-    numbering is :with_gaps or List.filled_by(labels.size, i => runs.write(start + i)) == labels
+  starts = plain.readings(labels[0]).filter(start => {
+    numbering is :with_gaps or List.filled_by(labels.size, i => plain.write(start + i)) == labels
   })
 
   guessed = guess(labels, [style], numbering).map(found => found.numbers[0]).sorted()

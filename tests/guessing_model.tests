@@ -4,16 +4,7 @@ import counters { Numbering, Range, guess }
 import ./plain {
   Bound, Draft, Model, Small, declare_chain, labels_of, model_of, plain_expresses, plain_write,
 }
-
-// What README.md says is recognized, in the order that settles ties.
-const punctuation: List<(Text, Text)> = [
-  ("", ""),
-  ("", "."),
-  ("", ")"),
-  ("", ":"),
-  ("(", ")"),
-  ("[", "]"),
-]
+import ../test/support/samples { punctuation }
 
 // Some of these are also punctuation or symbols.
 const wrappings: List<(Text, Text)> = [

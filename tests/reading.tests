@@ -1,4 +1,5 @@
-import counters { Range, ReadError, Style, System, decimal, footnotes, lower_alpha, upper_roman }
+import counters { Range, ReadError, Style, decimal, footnotes, lower_alpha, upper_roman }
+import ../test/support/samples { runs }
 
 test "every Roman numeral reads back" {
   expect upper_roman.is_reversible_over(Range { from: -5, to: 4005 })
@@ -77,26 +78,20 @@ test "the range wins over a fallback with the same label" {
 }
 
 test "symbols that overlap can't make reading hang" {
-  style = Style("s", :alphabetic(["a", "aa"]))
-  expect style.read("a".repeat(60)) fails :too_many_splits
-  expect Style("s", :alphabetic(["a", "aa"]), max_splits: 0).read("aaa") fails :too_many_splits
+  expect runs().read("a".repeat(60)) fails :too_many_splits
+  expect runs(max_splits: 0).read("aaa") fails :too_many_splits
 }
 
 test "the longest label is read, and a longer one isn't searched" {
   expect footnotes.read("‖".repeat(1000)) == 5999
-  expect Style("s", :alphabetic(["a", "aa"])).read("a".repeat(2001)) fails :not_a_label
+  expect runs().read("a".repeat(2001)) fails :not_a_label
   expect Style("s", :additive([(0, "none"), (1, "I")]), max_symbols: 1).read("none") == 0
 }
 
 // Every number of this range is spelled by a run of a's, so a longer run makes reading try each
 // one.
 fn runs_up_to(last: Int, max_splits: Size? = none) -> Style {
-  system: System = :alphabetic(["a", "aa"])
-  range = Range { from: 1, to: last }
-  match max_splits {
-    some(limit) => Style("runs", system, range, max_splits: limit)
-    none => Style("runs", system, range)
-  }
+  runs(Range { from: 1, to: last }, max_splits)
 }
 
 test "reading takes a step for each byte and 100,000 more, unless max_splits says otherwise" {
@@ -129,7 +124,7 @@ test "a reversible style reads back, even if symbols overlap for numbers that it
   expect letters.read(label) == 2.pow(40) - 1
 
   far = 2.pow(40)
-  lone = Style("lone", :alphabetic(["a", "aa"]), Range { from: far, to: far })
+  lone = runs(Range { from: far, to: far })
   expect lone.read(lone.write(far)) == far
 }
 

@@ -2,6 +2,7 @@ import counters {
   Range, Recovery, RecoveryError, Style, common_styles, decimal, lower_alpha, lower_repeated,
   lower_roman, recover, upper_roman,
 }
+import ../test/support/samples { runs }
 
 fn recovered(labels: Str, styles: [Style] = common_styles) -> Recovery {
   recover(labels.words().list(), styles)
@@ -149,7 +150,7 @@ test "a first label that two numbers share isn't silently taken for one of them"
 }
 
 test "recovery fails as guessing does if a search gives up" {
-  styles = [lower_alpha, Style("runs", :alphabetic(["a", "aa"]), max_splits: 0)]
+  styles = [lower_alpha, runs(max_splits: 0)]
   expect counters.guess(["aaaaaaaa"], styles) fails :too_many_splits
   expect recovered("aaaaaaaa", styles) fails :too_many_splits
 }

@@ -1,15 +1,7 @@
 // Compares `recover` with a plain model, which lists every nesting that fits and then picks one.
 
 import counters { Item, Layout, Level, Range, Shows, Style, common_styles, recover }
-
-const punctuation: List<(Text, Text)> = [
-  ("", ""),
-  ("", "."),
-  ("", ")"),
-  ("", ":"),
-  ("(", ")"),
-  ("[", "]"),
-]
+import ../test/support/samples { punctuation, runs }
 
 // `style` is a position among the offered styles, and `marks` is one in the punctuation.
 data Form { style: Size, marks: Size, shows: Shows }
@@ -165,7 +157,7 @@ fn awkward_styles() -> List<Style> {
   [
     Style("letters", :alphabetic(["a", "b"])),
     Style("backward", :alphabetic(["b", "a"])),
-    Style("runs", :alphabetic(["a", "aa"])),
+    runs(),
     Style("dotted", :alphabetic(["a", "a.a", "."])),
     Style("stopped", :symbolic(["a.", "a", "(a)"])),
     Style("marks", :symbolic(["a"])),
