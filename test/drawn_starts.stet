@@ -1,63 +1,8 @@
-// Draws documents that very many starts fit, and holds them to the same bounds as those
-// in hard_documents.stet.
+// Recovers drawn documents that very many starts fit, and fails if one is wrong or goes over the
+// bounds for a short document.
 
-import counters { Layout, Level, Shows, Style, guess }
-import random { Rng }
-import ./hard_documents { Document }
-import ./support/samples { alphabet }
-
-// Draws a style whose symbols overlap, and a number whose label has 100,000 readings or more.
-fn draw_crowded_label(edit rng: Rng) -> (Style, Int) {
-  symbols: List<Text> = ["a", "aa", "aaa"].first_items(rng.between(2, 3)).map(run => copy run)
-  system: counters.System = if rng.chance(0.5) {
-    :alphabetic(symbols)
-  } else {
-    :positional(symbols)
-  }
-
-  plain = Style("crowded", system, max_splits: 100_000_000)
-  (is_padded, least) = (rng.chance(0.5), rng.between(100_000, 250_000))
-
-  var width = 1
-  loop {
-    style = if is_padded { plain.padded(width, "a") } else { plain }
-    readings = style.readings("a".repeat(width))
-    if readings.size >= least { return (style, readings[rng.below(readings.size)]) }
-    width += 1
-  }
-}
-
-// Draws a document whose outermost level has very many starts, with or without a level inside it.
-// Guessing says which starts fit.
-pub fn draw_many_starts(seed: u64) -> Document {
-  var rng = random.new(seed)
-  (outer, start) = draw_crowded_label(edit rng)
-  (letters, rival) = (alphabet("pq"), alphabet("qr"))
-  shows = Shows.all[rng.below(2)]
-
-  // A "q" by itself could also open a level in the rival alphabet.
-  var depths = List<Size>(), is_doubtful = List<Bool>()
-  for _ in 0..rng.between(1, 2) {
-    for item in 0..=rng.below(3) {
-      depths.push(min(item, 1))
-      is_doubtful.push(item == 2 and shows is :counter)
-    }
-  }
-
-  layout = Layout([Level { style: outer }, Level { style: letters, shows }], start)
-  labels = layout.label_items(depths)
-  guesses = guess(labels.filter(label => label.ends_with("a")), [outer])
-  Document {
-    name: "many starts {seed}",
-    labels,
-    styles: [outer, letters, rival],
-    depths,
-    is_doubtful,
-    start: guesses[0].numbers[0],
-    other_start_count: guesses.size - 1,
-  }
-}
+import ./support/drawing { draw_many_starts }
 
 fn main() {
-  for seed in 0..12 { draw_many_starts(u64(seed)).check() }
+  for seed in 0..12 { draw_many_starts(u64(seed)).check_recovery() }
 }
