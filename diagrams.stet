@@ -4,7 +4,8 @@
 // different levels multiply: each "(h) (i)" doubles the states, and so does each "a" that could be
 // in either alphabet. So a set is kept as a decision diagram, in which states share their common
 // parts, and its size grows with the sum of those doubts and not their product. That isn't so when
-// a doubt at one level decides what's possible at a much deeper one, so the work has a budget.
+// a doubt at one level decides what's possible at a much deeper one, so budget.stet limits the
+// work.
 //
 // One level can have any number of slots, such as one for each reading of the first label. So code
 // loops over a level's branches, and only recurses to go a level in.
@@ -41,10 +42,6 @@ pub data Span { fewest: Size, most: Size }
 // A table of branches that outgrows the processor's cache makes a large document twice as slow.
 const recent_limit = 20_000
 
-// Looking at a branch is one step. Keeping a branch or an answer takes memory too, so it counts
-// more.
-const steps_to_keep = 4
-
 type Question =
   | union(States, States)
   | closed(States)
@@ -68,9 +65,13 @@ pub type Pool {
   claim every branch, states in @recent_open { @branches.get(states)?.0 == branch }
   claim every branch, states in @all_closed { @branches.get(states)?.0 == branch }
   claim every question, answer in @answers { question.is_answered_by(answer, @trees) }
+  // Work only runs out of steps if there's a limit, and never changes whether there is one.
+  claim every method {
+    @is_limited() == (old self).is_limited() and (succeeds or @is_limited())
+  }
 
 pub fn Pool.new(budget: Budget) -> Pool {
-  claim result.is_limited() == budget.is_limited()
+  claim result.is_limited() == budget.is_limited
 
   Pool { budget }
 }
@@ -97,23 +98,26 @@ pub fn Pool.span(self, states: States) -> Span? {
   if 0 <= states < @branches.size { @branches[states].1 } else { none }
 }
 
-// Returns a branch for each first slot that the states have, from the lowest up.
+// Returns a branch for each first slot that the states have, from the lowest up. This takes no
+// steps, since it's only for reading out the answer once the search is over. That walks two sets
+// once each, and their branches were charged for when they were made.
 pub fn Pool.first_branches(self, states: States) -> List<Branch> {
-  var branches = List<Branch>(), left = states
-  while @branch(left) is some(branch) {
-    decreases left
-
-    branches.push(branch)
-    left = branch.others
-  }
-
-  branches
+  @uncharged_tails(states).filter_map(tail => @branch(tail))
 }
 
 // Returns the set, its `others`, their `others` and so on, down to `no_slots` or `no_states`.
 pub fn Pool.tails(edit self, states: States) -> List<States> {
-  claim @extends(old self) and (succeeds or @is_limited())
+  claim @extends(old self)
   claim if succeeds and (old self).holds(states) { @are_tails(result) and result[0] == states }
+
+  tails = @uncharged_tails(states)
+  @budget.charge_for_looking(tails.size - 1)
+  tails
+}
+
+inline fn Pool.uncharged_tails(self, states: States) -> List<States> {
+  claim result.size > 0
+  claim if @holds(states) { @are_tails(result) and result[0] == states }
 
   var tails: List<States> = [states], left = states
   while @branch(left) is some(branch) {
@@ -125,7 +129,6 @@ pub fn Pool.tails(edit self, states: States) -> List<States> {
     tails.push(left)
   }
 
-  @budget.spend(tails.size - 1)
   tails
 }
 
@@ -148,7 +151,7 @@ pub fn Pool.after(self, tails: [States], slot: Slot) -> States {
 pub fn Pool.has_no_slots(edit self, states: States) -> Bool {
   proved require @holds(states)
   claim @extends(old self)
-  claim if succeeds { result == @tree(states).has(:end) } else { @is_limited() }
+  claim if succeeds { result == @tree(states).has(:end) }
 
   tails = @tails(states)
   proof end_is_in_every_tail(self, tails, tails.size - 1)
@@ -157,7 +160,7 @@ pub fn Pool.has_no_slots(edit self, states: States) -> Bool {
 
 // Returns the set that has each of these slots as a state by itself.
 pub fn Pool.singles(edit self, slots: [Slot]) -> States {
-  claim @extends(old self) and if succeeds { @holds(result) } else { @is_limited() }
+  claim @extends(old self) and if succeeds { @holds(result) }
   claim if succeeds {
     every slot in slots { @tree(result).has(:slot(slot, :end)) }
   }
@@ -173,7 +176,7 @@ pub fn Pool.singles(edit self, slots: [Slot]) -> States {
 // allow(may-not-terminate): a call from `union` only leads back to it for sets a level further in.
 pub fn Pool.add(edit self, states: States, slot: Slot, inner: States) -> States {
   proved require @holds(states), @holds(inner)
-  claim @extends(old self) and if succeeds { @holds(result) } else { @is_limited() }
+  claim @extends(old self) and if succeeds { @holds(result) }
   claim if succeeds and result == no_states { states == no_states and inner == no_states }
   claim if succeeds { @tree(result).includes(@tree(states)) }
   claim if succeeds {
@@ -194,7 +197,7 @@ pub fn Pool.add(edit self, states: States, slot: Slot, inner: States) -> States 
 // Returns the branch with other parts. They're usually the same ones, and then nothing is made.
 pub fn Pool.rebuilt(edit self, states: States, inner: States, others: States) -> States {
   proved require @holds(states), @holds(inner), @holds(others)
-  claim @extends(old self) and if succeeds { @holds(result) } else { @is_limited() }
+  claim @extends(old self) and if succeeds { @holds(result) }
   claim if succeeds { @tree(result).includes(@tree(others)) }
   claim if succeeds {
     every rest: State {
@@ -211,14 +214,14 @@ pub fn Pool.rebuilt(edit self, states: States, inner: States, others: States) ->
 
 fn Pool.make(edit self, slot: Slot, inner: States, others: States) -> States {
   proved require @holds(inner), @holds(others), inner != no_states, @tree(others).is_above(slot)
-  claim @extends(old self) and if succeeds { @holds(result) } else { @is_limited() }
+  claim @extends(old self) and if succeeds { @holds(result) }
   claim if succeeds { @tree(result) == :branch(slot, @tree(inner), @tree(others)) }
 
   branch = Branch { slot, inner, others }
   made = if slot.is_open { @recent_open.get(branch) } else { @all_closed.get(branch) }
   if made is some(known) { return known }
 
-  @budget.spend(steps_to_keep)
+  @budget.charge_for_keeping()
   below = @span(inner) else panic("only no_states has no span")
   own = if slot.is_open { 1 } else { 0 }
   var span = Span { fewest: below.fewest + own, most: below.most + own }
@@ -236,7 +239,7 @@ fn Pool.make(edit self, slot: Slot, inner: States, others: States) -> States {
 
 pub fn Pool.union(edit self, one: States, other: States) -> States {
   proved require @holds(one), @holds(other)
-  claim @extends(old self) and if succeeds { @holds(result) } else { @is_limited() }
+  claim @extends(old self) and if succeeds { @holds(result) }
   claim if succeeds {
     @tree(result).includes(@tree(one)) and @tree(result).includes(@tree(other))
   }
@@ -267,7 +270,7 @@ pub fn Pool.union(edit self, one: States, other: States) -> States {
     lower = branch.others
   }
 
-  @budget.spend(taken.size)
+  @budget.charge_for_looking(taken.size)
   var both = higher
   for at, branch in reverse taken {
     invariant @extends(old self) and @holds(both) and both != no_states
@@ -294,7 +297,7 @@ fn Pool.starts_below(self, one: States, other: States) -> Bool {
 // allow(may-not-terminate): each call is on a part of a set, so a state's size limits the depth.
 pub fn Pool.closed(edit self, states: States) -> States {
   proved require @holds(states)
-  claim @extends(old self) and if succeeds { @holds(result) } else { @is_limited() }
+  claim @extends(old self) and if succeeds { @holds(result) }
   claim if succeeds { @tree(result).includes_closed(@tree(states)) }
 
   if states == no_states or @is_closed(states) { return states }
@@ -327,7 +330,7 @@ fn Pool.is_closed(self, states: States) -> Bool {
 // allow(may-not-terminate): each call is on a part of a set, so a state's size limits the depth.
 pub fn Pool.shared(edit self, states: States, wanted: States, once_closed: Bool = false) -> States {
   proved require @holds(states), @holds(wanted)
-  claim @extends(old self) and if succeeds { @holds(result) } else { @is_limited() }
+  claim @extends(old self) and if succeeds { @holds(result) }
   claim if succeeds {
     @tree(result).includes_shared(@tree(states), @tree(wanted), once_closed)
   }
@@ -374,7 +377,7 @@ pub fn Pool.shared(edit self, states: States, wanted: States, once_closed: Bool 
 // Returns those of the states that have this many open slots.
 // allow(may-not-terminate): each call is on a part of a set, so a state's size limits the depth.
 pub fn Pool.with_open(edit self, states: States, count: Int) -> States {
-  claim @extends(old self) and if succeeds { @holds(result) } else { @is_limited() }
+  claim @extends(old self) and if succeeds { @holds(result) }
 
   span = @span(states) else return no_states
   if count < span.fewest or count > span.most { return no_states }
@@ -398,20 +401,25 @@ pub fn Pool.with_open(edit self, states: States, count: Int) -> States {
 fn Pool.remember(edit self, question: Question, answer: States) -> States {
   proved require question.is_answered_by(answer, @trees)
   claim @extends(old self) and @trees == old @trees
-  claim if succeeds { result == answer } else { @is_limited() }
+  claim if succeeds { result == answer }
 
-  @budget.spend(steps_to_keep)
+  @budget.charge_for_keeping()
   @answers[question] = answer
   answer
 }
 
-// Call this before each label's work, with the steps that are free for it. The sets stay as they
-// are.
-pub fn Pool.start_label(edit self, free_steps: Int) {
-  require free_steps >= 0
+// Gives the work on a label its free steps. These are the states that the work starts from.
+pub fn Pool.allow_steps_for(edit self, states: States, form_count: Size) {
   claim @extends(old self)
 
-  @budget.start_label(free_steps)
+  @budget.renew_free_steps(@span(states)?.most else 0, form_count)
+}
+
+// Empties the table of open branches if it has grown large. The sets stay as they are, but a branch
+// that's needed again is then made again, which takes steps.
+pub fn Pool.forget_open_branches_if_many(edit self) {
+  claim @extends(old self)
+
   if @recent_open.size > recent_limit { @recent_open.clear() }
 }
 
@@ -485,11 +493,10 @@ pub spec fn Pool.holds(self, states: States) -> Bool { no_states <= states < @tr
 
 pub spec fn Pool.tree(self, states: States) -> Tree { tree_of(@trees, states) }
 
-pub spec fn Pool.is_limited(self) -> Bool { @budget.is_limited() }
+pub spec fn Pool.is_limited(self) -> Bool { @budget.is_limited }
 
-pub spec fn Pool.extends(self, earlier: Pool) -> Bool {
-  earlier.trees.is_prefix_of(@trees) and @is_limited() == earlier.is_limited()
-}
+// Whether each of the earlier pool's sets is still here, with the same states.
+pub spec fn Pool.extends(self, earlier: Pool) -> Bool { earlier.trees.is_prefix_of(@trees) }
 
 // Whether each set is the `others` of the one before it, and the last has no branches.
 pub spec fn Pool.are_tails(self, tails: [States]) -> Bool {

@@ -77,8 +77,7 @@ pub fn recover(
 
   if labels.is_empty() { fail RecoveryError.empty }
 
-  are_default = styles.all(style => common_styles.has(style))
-  budget = Budget(if are_default { none } else { max_steps })
+  budget = budget_for(styles, max_steps)
   var (search, fitting) = search_nestings(labels, styles, budget) catch OutOfSteps(_) {
     fail RecoveryError.too_many_steps
   }
@@ -110,6 +109,14 @@ pub fn recover(
   found
 }
 
+// The default styles have no limit, so that no document in them is too long or too deep.
+fn budget_for(styles: [Style], max_steps: Size) -> Budget {
+  claim result.is_limited == any style in styles { not common_styles.has(style) }
+
+  are_default = styles.all(style => common_styles.has(style))
+  if are_default { Budget.unlimited() } else { Budget.limited(max_steps) }
+}
+
 // Returns each item's depth, which is what `label_items` takes.
 pub fn Recovery.depths(self) -> List<Size> { @items.map(item => item.depth) }
 
@@ -136,8 +143,8 @@ fn search_nestings(labels: [Str], styles: [Style], budget: Budget) -> (Search, L
     problem is :too_many_splits and any style in styles { style.has_shared_spelling() }
   }
 
-  claim if succeeds { result.0.pool.is_limited() == budget.is_limited() }
-  claim if fails OutOfSteps(_) { budget.is_limited() }
+  claim if succeeds { result.0.pool.is_limited() == budget.is_limited }
+  claim if fails OutOfSteps(_) { budget.is_limited }
 
   var search = Search { forms: forms_of(styles), pool: Pool(budget) }
   search.start_label(no_states)
@@ -147,7 +154,7 @@ fn search_nestings(labels: [Str], styles: [Style], budget: Budget) -> (Search, L
   var fitting = List<States>()
   for index, label in labels {
     invariant are_forms_of(search.forms, styles) and fitting.size == index
-    invariant search.pool.is_limited() == budget.is_limited()
+    invariant search.pool.is_limited() == budget.is_limited
     invariant search.keeps_item(states, labels, styles, max(index - 1, 0))
     invariant every i, each in fitting { search.keeps_item(each, labels, styles, i) }
 
@@ -166,7 +173,7 @@ fn search_nestings(labels: [Str], styles: [Style], budget: Budget) -> (Search, L
   for index in reverse 1..labels.size {
     // Dropping the states that lead nowhere loses no nesting that fits to the end.
     invariant search.keeps_nestings(fitting, labels, styles)
-    invariant search.pool.is_limited() == budget.is_limited()
+    invariant search.pool.is_limited() == budget.is_limited
 
     (before, after) = (fitting[index - 1], fitting[index])
     search.start_label(before)
@@ -184,8 +191,7 @@ data Choice { depth: Size, is_doubtful: Bool }
 fn Search.likeliest_depths(edit self, labels: [Str], fitting: [States]) -> (List<Choice>, States) {
   require labels.size == fitting.size
   proved require every states in fitting { @pool.holds(states) }
-  claim @extends(old self)
-    and if succeeds { result.0.size == labels.size } else { @pool.is_limited() }
+  claim @extends(old self) and if succeeds { result.0.size == labels.size }
   claim if succeeds {
     every i, choice in result.0 { choice.is_agreed(@pool.tree(fitting[i])) }
   }
@@ -230,7 +236,7 @@ fn Search.only_depth(self, states: States) -> Size? {
 
 // Continuing a deeper level beats continuing a shallower one, and either beats opening one.
 fn Search.likeliest_depth(edit self, states: States, last: Size) -> Size {
-  claim @extends(old self) and (succeeds or @pool.is_limited())
+  claim @extends(old self)
 
   for depth in reverse 0..last + 1 {
     if @pool.with_open(states, depth + 1) != no_states { return depth }

@@ -2,11 +2,6 @@
 
 part of counters
 
-// An ordinary label takes a few steps for each open level, and for each style or start that fits
-// it. These leave it plenty, along with a step for each form.
-const free_steps_per_label = 1000
-const free_steps_per_level = 32
-
 type Search {
   forms: List<Form>,
   pool: Pool,
@@ -14,6 +9,10 @@ type Search {
   followed: Map<(States, Outside), States> = Map(),
   traced: Map<(States, States, Outside), States> = Map(),
 }
+  // The search only runs out of steps if there's a limit, and never changes whether there is one.
+  claim every method {
+    @pool.is_limited() == (old @pool).is_limited() and (succeeds or @pool.is_limited())
+  }
 
 fn Search.form(self, slot: Slot) -> read Form {
   claim slot.form < @forms.size and result == @forms[slot.form]
@@ -21,18 +20,18 @@ fn Search.form(self, slot: Slot) -> read Form {
   @forms.get(slot.form) else panic("a slot's form is one of the search's")
 }
 
-// Call this before working on a label with these states.
+// Each pass calls this before it works on a label with these states.
 fn Search.start_label(edit self, states: States) {
   claim @extends(old self)
 
-  levels = @pool.span(states)?.most else 0
-  @pool.start_label(free_steps_per_label + levels * free_steps_per_level + @forms.size)
+  @pool.allow_steps_for(states, @forms.size)
+  @pool.forget_open_branches_if_many()
 }
 
 // Returns the states that the label could lead to from these.
 fn Search.follow(edit self, states: States, label: Str) -> States {
   proved require @pool.holds(states)
-  claim @extends(old self) and if succeeds { @pool.holds(result) } else { @pool.is_limited() }
+  claim @extends(old self) and if succeeds { @pool.holds(result) }
   claim if succeeds {
     every outside: Outside {
       if is_way_to_take(@forms, label, outside) {
@@ -62,7 +61,7 @@ fn Search.follow(edit self, states: States, label: Str) -> States {
 // allow(may-not-terminate): each call is on a part of a set, so a state's size limits the depth.
 fn Search.follow_inside(edit self, states: States, label: Str, outside: Outside) -> States {
   proved require @pool.holds(states), are_followed(@followed, @forms, @pool, label)
-  claim @extends(old self) and if succeeds { @pool.holds(result) } else { @pool.is_limited() }
+  claim @extends(old self) and if succeeds { @pool.holds(result) }
   claim are_followed(@followed, @forms, @pool, label)
   claim if succeeds {
     has_followed(@forms, @pool.tree(result), @pool.tree(states), label, outside)
@@ -104,7 +103,7 @@ fn Search.follow_branch(
   proved require are_followed(@followed, @forms, @pool, label)
   spec states =
     Tree.branch(branch.slot, (old @pool).tree(branch.inner), (old @pool).tree(branch.others))
-  claim @extends(old self) and if succeeds { @pool.holds(result) } else { @pool.is_limited() }
+  claim @extends(old self) and if succeeds { @pool.holds(result) }
   claim are_followed(@followed, @forms, @pool, label)
   claim if succeeds {
     has_followed(@forms, @pool.tree(result), states, label, outside)
@@ -138,7 +137,7 @@ fn Search.follow_branch(
 // Returns those of the states from which the label could lead to one that's wanted.
 fn Search.trace(edit self, states: States, label: Str, wanted: States) -> States {
   proved require @pool.holds(states), @pool.holds(wanted)
-  claim @extends(old self) and if succeeds { @pool.holds(result) } else { @pool.is_limited() }
+  claim @extends(old self) and if succeeds { @pool.holds(result) }
   claim if succeeds {
     every outside: Outside {
       if is_way_to_take(@forms, label, outside) {
@@ -179,7 +178,7 @@ fn Search.trace_inside(
   outside: Outside,
 ) -> States {
   proved require @pool.holds(states), @pool.holds(wanted), are_traced(@traced, @forms, @pool, label)
-  claim @extends(old self) and if succeeds { @pool.holds(result) } else { @pool.is_limited() }
+  claim @extends(old self) and if succeeds { @pool.holds(result) }
   claim are_traced(@traced, @forms, @pool, label)
   claim if succeeds {
     has_traced(@forms, @pool.tree(result), @pool.tree(states), label, @pool.tree(wanted), outside)
@@ -234,7 +233,7 @@ fn Search.trace_inside(
 // Whether the label could open a new level, whose slot by itself is a state that's wanted.
 fn Search.can_open(edit self, label: Str, wanted_tails: [States], outside: Outside) -> Bool {
   proved require @pool.are_tails(wanted_tails)
-  claim @extends(old self) and identical(@traced, old @traced) and (succeeds or @pool.is_limited())
+  claim @extends(old self) and identical(@traced, old @traced)
   claim if succeeds and not result {
     lacks_new_slots(@forms, @pool.tree(wanted_tails[0]), label, outside)
   }
@@ -265,7 +264,7 @@ fn Search.trace_branch(
   proved require @pool.holds(branch.inner), @pool.are_tails(wanted_tails)
   proved require are_traced(@traced, @forms, @pool, label)
   spec wanted = wanted_tails[0]
-  claim @extends(old self) and if succeeds { @pool.holds(result) } else { @pool.is_limited() }
+  claim @extends(old self) and if succeeds { @pool.holds(result) }
   claim are_traced(@traced, @forms, @pool, label)
   claim if succeeds {
     has_traced_after(
