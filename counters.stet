@@ -17,6 +17,7 @@ part laws
 part layout
 part outline
 part padding
+part passes
 part presets
 part proofs/nesting
 part proofs/outline

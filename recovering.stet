@@ -1,4 +1,23 @@
 // Works out how an existing document is nested, from its labels alone.
+//
+// A label can often be taken in several ways, and only later labels settle which. So recovery
+// follows every nesting at once. After each label, a nesting is in a *state*, which has a *slot*
+// for each level that it has used: the level's *form*, such as "(a)", and the number that it's at.
+//
+// It makes three passes over the labels, which are in passes.stet:
+// 1. `follow_labels` goes forward, and finds the states that each label can reach. If one reaches
+//    none, the document is refused there.
+// 2. `trace_labels` goes backward, and drops the states that don't lead on to the last label. Those
+//    that are left are the states of the nestings that fit the whole document.
+// 3. `choose_depths` goes forward, and takes the preferred depth for each label. An item is
+//    doubtful if its states have different depths.
+// Then `recovery_of`, below, picks a layout that has those depths, and numbers the items.
+//
+// The passes rest on these:
+// - search.stet takes a whole set of states across one label, forward or backward.
+// - forms.stet lists the forms, and says what a label does to one slot.
+// - diagrams.stet stores the sets, so that states share their common parts. It never sees a label.
+// - budget.stet counts the work on those sets, and stops it at max_steps.
 
 part of counters
 
@@ -77,34 +96,17 @@ pub fn recover(
 
   if labels.is_empty() { fail RecoveryError.empty }
 
-  budget = budget_for(styles, max_steps)
-  var (search, fitting) = search_nestings(labels, styles, budget) catch OutOfSteps(_) {
+  var search = Search { forms: forms_of(styles), pool: Pool(budget_for(styles, max_steps)) }
+  found = {
+    reached = search.follow_labels(labels, styles)
+    fitting = search.trace_labels(labels, styles, reached)
+    chosen = search.choose_depths(labels, fitting)
+    proof choices_are_agreed(search, fitting, chosen.choices, labels, styles)
+    search.recovery_of(chosen, first_states: fitting[0])
+  } catch OutOfSteps(_) {
     fail RecoveryError.too_many_steps
   }
 
-  (choices, chosen) = search.likeliest_depths(labels, fitting) catch OutOfSteps(_) {
-    fail RecoveryError.too_many_steps
-  }
-
-  (layout, form) = search.likeliest_layout(chosen, choices.count(choice => choice.depth == 0))
-  items = layout.items_of(choices)
-
-  // The search kept each nesting's states, and those have the nesting's depths.
-  prove every nesting: Nesting {
-    every i in 0..labels.size {
-      if nesting.fits(labels, labels.size, styles) {
-        items[i].is_doubtful or items[i].depth == nesting.depths[i]
-      }
-    }
-  } by {
-    state_has_depth(search.forms, nesting, i)
-  }
-
-  other_starts = search.pool.first_branches(fitting[0])
-    .map(branch => branch.slot)
-    .filter(slot => slot.form == form and slot.number != layout.start)
-    .map(slot => slot.number)
-  found = Recovery { layout, items, other_starts }
   if not found.gives_back(labels) { panic("a recovered layout writes the labels that it's from") }
   found
 }
@@ -125,136 +127,33 @@ fn Recovery.gives_back(self, labels: [Str]) -> Bool {
   written == labels.map(label => copy label)
 }
 
-// Returns, for each label, the states after it of the nestings that fit the whole document.
-fn search_nestings(labels: [Str], styles: [Style], budget: Budget) -> (Search, List<States>)
-    fails RecoveryError | ReadError | OutOfSteps {
-  require labels.size > 0
-  claim if succeeds {
-    result.1.size == labels.size and result.0.keeps_nestings(result.1, labels, styles)
-  }
+// Reads the answer out of a finished search. `first_states` are the first label's fitting states.
+fn Search.recovery_of(self, chosen: ChosenDepths, first_states: States) -> Recovery {
+  claim are_items_of(result.items, chosen.choices)
 
-  claim if fails RecoveryError(problem) {
-    problem is :no_nesting(index) and 0 <= index < labels.size and every nesting: Nesting {
-      every count in index + 1..=labels.size { not nesting.fits(labels, count, styles) }
-    }
-  }
-
-  claim if fails ReadError(problem) {
-    problem is :too_many_splits and any style in styles { style.has_shared_spelling() }
-  }
-
-  claim if succeeds { result.0.pool.is_limited() == budget.is_limited }
-  claim if fails OutOfSteps(_) { budget.is_limited }
-
-  var search = Search { forms: forms_of(styles), pool: Pool(budget) }
-  search.start_label(no_states)
-  var states = search.pool.singles(outermost_slots(search.forms, labels[0]))
-  proof first_item_is_kept(search, states, labels, styles)
-
-  var fitting = List<States>()
-  for index, label in labels {
-    invariant are_forms_of(search.forms, styles) and fitting.size == index
-    invariant search.pool.is_limited() == budget.is_limited
-    invariant search.keeps_item(states, labels, styles, max(index - 1, 0))
-    invariant every i, each in fitting { search.keeps_item(each, labels, styles, i) }
-
-    if index > 0 {
-      spec before = states
-      search.start_label(states)
-      states = search.follow(states, label)
-      proof next_item_is_kept(search, before, states, labels, styles, index)
-    }
-
-    if states == no_states { fail RecoveryError.no_nesting(index) }
-    fitting.push(states)
-  }
-
-  // So far, those only fit the labels up to their own.
-  for index in reverse 1..labels.size {
-    // Dropping the states that lead nowhere loses no nesting that fits to the end.
-    invariant search.keeps_nestings(fitting, labels, styles)
-    invariant search.pool.is_limited() == budget.is_limited
-
-    (before, after) = (fitting[index - 1], fitting[index])
-    search.start_label(before)
-    kept = search.trace(before, labels[index], after)
-    proof earlier_item_is_kept(search, before, after, kept, labels, styles, index)
-    fitting[index - 1] = kept
-  }
-
-  (search, fitting)
+  count = chosen.choices.count(choice => choice.depth == 0)
+  outermost = @likeliest_outermost(chosen.last_states, count)
+  levels = @lowest_state(outermost).map(slot => @form(slot).level)
+  layout = Layout { levels, start: start_of(outermost.slot, count) }
+  items = layout.items_of(chosen.choices)
+  other_starts = @starts_like(outermost.slot, first_states).filter(start => start != layout.start)
+  Recovery { layout, items, other_starts }
 }
 
-data Choice { depth: Size, is_doubtful: Bool }
-
-// Returns the depths that are preferred, and the last states of the nestings that have them.
-fn Search.likeliest_depths(edit self, labels: [Str], fitting: [States]) -> (List<Choice>, States) {
-  require labels.size == fitting.size
-  proved require every states in fitting { @pool.holds(states) }
-  claim @extends(old self) and if succeeds { result.0.size == labels.size }
-  claim if succeeds {
-    every i, choice in result.0 { choice.is_agreed(@pool.tree(fitting[i])) }
-  }
-
-  var choices = List<Choice>(), chosen = no_states
-  for index, states in fitting {
-    invariant @extends(old self) and @pool.holds(chosen) and choices.size == index
-
-    @start_label(states)
-
-    // Until a choice has left some nestings out, all of the next states are still possible.
-    possible = if index == 0 or chosen == fitting[index - 1] {
-      states
-    } else {
-      @pool.shared(@follow(chosen, labels[index]), states)
-    }
-
-    choice = match @only_depth(states) {
-      some(depth) => Choice { depth, is_doubtful: false }
-      none => Choice {
-        depth: @likeliest_depth(possible, choices.last()?.depth else 0),
-        is_doubtful: true,
-      }
-    }
-
-    chosen = @pool.with_open(possible, choice.depth + 1)
-    choices.push(choice)
-  }
-
-  (choices, chosen)
-}
-
-// Returns the depth of the latest item, if it's the same in all of the states.
-fn Search.only_depth(self, states: States) -> Size? {
-  claim if result is some(depth) {
-    Choice { depth, is_doubtful: false }.is_agreed(@pool.tree(states))
-  }
-
-  span = try @pool.span(states)
-  if span.fewest == span.most { Size.of(span.most - 1) } else { none }
-}
-
-// Continuing a deeper level beats continuing a shallower one, and either beats opening one.
-fn Search.likeliest_depth(edit self, states: States, last: Size) -> Size {
-  claim @extends(old self)
-
-  for depth in reverse 0..last + 1 {
-    if @pool.with_open(states, depth + 1) != no_states { return depth }
-  }
-
-  Size.of(last + 1) else panic("a depth is less than the number of labels")
-}
-
-// Returns the layout of one of a document's last states, and the form of its outermost level, which
-// has `count` items.
-fn Search.likeliest_layout(self, states: States, count: Size) -> (Layout, Size) {
-  outermost = @pool.first_branches(states).min_by(branch => {
+// Picks the outermost level, which has `count` items, from a document's last states. The numbers
+// that stay nearest zero win, and then the earliest styles.
+fn Search.likeliest_outermost(self, last_states: States, count: Size) -> Branch {
+  @pool.first_branches(last_states).min_by(branch => {
     farthest = farthest_from_zero([start_of(branch.slot, count), branch.slot.number])
     (farthest, @lowest_state(branch).map(slot => @form(slot).rank))
   }) else panic("a nesting fits")
+}
 
-  levels = @lowest_state(outermost).map(slot => @form(slot).level)
-  (Layout { levels, start: start_of(outermost.slot, count) }, outermost.slot.form)
+// Returns each number that the document could start at, in this slot's form.
+fn Search.starts_like(self, outermost: Slot, first_states: States) -> List<Int> {
+  @pool.first_branches(first_states)
+    .filter(branch => branch.slot.form == outermost.form)
+    .map(branch => branch.slot.number)
 }
 
 fn start_of(slot: Slot, count: Size) -> Int {
@@ -273,9 +172,7 @@ fn Search.lowest_state(self, outermost: Branch) -> List<Slot> {
 }
 
 fn Layout.items_of(self, choices: [Choice]) -> List<Item> {
-  claim result.size == choices.size and every i, item in result {
-    item.depth == choices[i].depth and item.is_doubtful == choices[i].is_doubtful
-  }
+  claim are_items_of(result, choices)
 
   var items = List<Item>(), numbers = List<Int>()
   for choice in choices {
@@ -287,6 +184,12 @@ fn Layout.items_of(self, choices: [Choice]) -> List<Item> {
 }
 
 // The claims are written in terms of these definitions, which are never compiled.
+
+spec fn are_items_of(items: [Item], choices: [Choice]) -> Bool {
+  items.size == choices.size and every i, item in items {
+    item.depth == choices[i].depth and item.is_doubtful == choices[i].is_doubtful
+  }
+}
 
 // A way to account for a document. The layout may have levels that it doesn't use.
 data Nesting { layout: Layout, depths: List<Size> }

@@ -1,4 +1,4 @@
-// Follows every way of nesting a document at once, a label at a time.
+// Follows every way of nesting a document at once, a label at a time. recovering.stet has the plan.
 
 part of counters
 
@@ -9,9 +9,10 @@ type Search {
   followed: Map<(States, Outside), States> = Map(),
   traced: Map<(States, States, Outside), States> = Map(),
 }
-  // The search only runs out of steps if there's a limit, and never changes whether there is one.
-  claim every method {
-    @pool.is_limited() == (old @pool).is_limited() and (succeeds or @pool.is_limited())
+  // The search never changes whether there's a limit, and only runs out of steps if there is one.
+  claim every method { @pool.is_limited() == (old @pool).is_limited() }
+  claim every method except [start_label] {
+    if fails OutOfSteps(_) { @pool.is_limited() }
   }
 
 fn Search.form(self, slot: Slot) -> read Form {

@@ -261,6 +261,34 @@ spec fn Choice.is_agreed(self, tree: Tree) -> Bool {
   }
 }
 
+// The search kept each nesting's states, and those have the nesting's depths.
+proof fn choices_are_agreed(
+  search: Search,
+  fitting: [States],
+  choices: [Choice],
+  labels: [Str],
+  styles: [Style],
+) {
+  require fitting.size == labels.size, choices.size == labels.size
+  require search.keeps_nestings(fitting, labels, styles)
+  require every i, choice in choices { choice.is_agreed(search.pool.tree(fitting[i])) }
+  claim every nesting: Nesting {
+    if nesting.fits(labels, labels.size, styles) {
+      every i, choice in choices { choice.is_doubtful or choice.depth == nesting.depths[i] }
+    }
+  }
+
+  prove every nesting: Nesting {
+    every i in 0..labels.size {
+      if nesting.fits(labels, labels.size, styles) {
+        choices[i].is_doubtful or choices[i].depth == nesting.depths[i]
+      }
+    }
+  } by {
+    state_has_depth(search.forms, nesting, i)
+  }
+}
+
 proof fn first_item_is_kept(search: Search, states: States, labels: [Str], styles: [Style]) {
   require are_forms_of(search.forms, styles), labels.size > 0, search.pool.holds(states)
   require every slot: Slot {
