@@ -45,8 +45,8 @@ const recent_limit = 20_000
 type Question =
   | union(States, States)
   | closed(States)
-  | shared(States, States, Bool)
-  | with_open(States, Int)
+  | shared(states: States, wanted: States, once_closed: Bool)
+  | with_open(states: States, count: Int)
 
 // Holds the sets. They never change, so the same position always has the same states.
 pub type Pool {

@@ -1,4 +1,4 @@
-// What a label means for one level of a document.
+// What a label means for one level of a document. recovering.stet has the plan.
 
 part of counters
 
@@ -16,10 +16,10 @@ type Form {
 
 // What the levels outside a slot have to do with a label.
 type Outside =
-  // The label is taken to be a counter alone. This says whether one of them writes 1 like that.
-  | counter(Bool)
+  // The label is taken to be a counter alone. If one of them writes 1 like that, a new level can't.
+  | counter(is_taken: Bool)
   // It's taken to be a path, and their counters fill it from one of these bytes to the other.
-  | path(Size, Size)
+  | path(from: Size, to: Size)
 
 fn Form.new(level: Level, rank: Size) -> Form {
   claim result.level == level
@@ -99,7 +99,7 @@ fn new_slots(forms: [Form], label: Str, outside: Outside) -> List<Slot> {
 
 // Returns the slot that the label would give a new level of this form, which is at `index`.
 inline fn Form.opened(self, index: Size, label: Str, outside: Outside) -> Slot? {
-  if outside is :counter(true) { return none }
+  if outside is :counter(is_taken: true) { return none }
   slot = try @counted(Slot { form: index }, label, outside)
   if @level.style.can_express(1) { slot } else { none }
 }
@@ -111,10 +111,10 @@ fn ways_to_take(forms: [Form], label: Str) -> List<Outside> {
     if is_way_to_take(forms, label, outside) { result.has(outside) }
   }
 
-  var ways: List<Outside> = [:counter(false)]
+  var ways: List<Outside> = [:counter(is_taken: false)]
   for form in forms {
     prefix = form.level.style.prefix
-    if label.starts_with(prefix) { ways.push_unique(:path(prefix.size, prefix.size)) }
+    if label.starts_with(prefix) { ways.push_unique(:path(from: prefix.size, to: prefix.size)) }
   }
 
   ways
@@ -178,7 +178,7 @@ spec fn is_outermost(forms: [Form], slot: Slot, label: [u8]) -> Bool {
 
 spec fn is_new(forms: [Form], slot: Slot, label: [u8], outside: Outside) -> Bool {
   form = forms.get(slot.form) else return false
-  outside != :counter(true)
+  outside != :counter(is_taken: true)
     and form.level.style.own.expresses(1)
     and form.counts(Slot { form: slot.form }, slot, label, outside)
 }

@@ -83,7 +83,12 @@ proof fn next_state(
   used = levels_used(nesting.depths, item - 1)
   own = layout.level(after.size - 1)
   start = Size.of(own.style.prefix.size) else 0
-  outside: Outside = if own.shows is :path { :path(start, start) } else { :counter(false) }
+  outside: Outside = if own.shows is :path {
+    :path(start, start)
+  } else {
+    :counter(is_taken: false)
+  }
+
   prove labels[item] == layout.label_for(after)
   prove is_next(before, after)
   label_leads_on(forms, layout, styles, before, after, used, labels[item], 0, outside)
