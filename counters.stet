@@ -15,6 +15,7 @@ part gaps
 part guessing
 part laws
 part layout
+part matching
 part outline
 part padding
 part passes

@@ -34,7 +34,7 @@ fn forms_of(styles: [Style]) -> List<Form> {
 
   var forms = List<Form>()
   for rank, plain in styles {
-    for tried, (before, after) in punctuation {
+    for tried, marks in punctuation {
       invariant every form in forms { form.level.style.is_offered(styles) }
       invariant every level: Level {
         every i in 0..styles.size {
@@ -47,7 +47,7 @@ fn forms_of(styles: [Style]) -> List<Form> {
         }
       }
 
-      style = plain.wrapped(before + plain.prefix, plain.suffix + after)
+      style = plain.punctuated(marks)
       forms.push(Form(Level { style, shows: :counter }, rank))
       forms.push(Form(Level { style, shows: :path }, rank))
     }

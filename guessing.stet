@@ -8,27 +8,6 @@ pub data Guess { style: Style, numbers: List<Int> }
 // Whether each item's number is one more than the last, or may be any amount more.
 pub type Numbering = consecutive | with_gaps
 
-pub const common_styles: List<Style> = [
-  decimal,
-  lower_roman,
-  upper_roman,
-  lower_alpha,
-  upper_alpha,
-  lower_repeated,
-  upper_repeated,
-  lower_greek,
-  footnotes,
-]
-
-const punctuation: List<(Text, Text)> = [
-  ("", ""),
-  ("", "."),
-  ("", ")"),
-  ("", ":"),
-  ("(", ")"),
-  ("[", "]"),
-]
-
 // Returns the styles that reproduce every label, each as it is or wrapped in the list's
 // punctuation.
 //
@@ -75,7 +54,7 @@ pub fn guess(
 
   var guesses = List<Guess>()
   for done, plain in styles {
-    for tried, (before, after) in punctuation {
+    for tried, marks in punctuation {
       invariant every found in guesses {
         found.reproduces(labels, numbering)
           and found.style.is_offered(styles)
@@ -94,33 +73,15 @@ pub fn guess(
         }
       }
 
+      (before, after) = marks
       if first.bytes.starts_with(before) and first.bytes.ends_with(after) {
-        style = plain.wrapped(before + plain.prefix, plain.suffix + after)
-        guesses.append(style.fits(labels, numbering))
+        guesses.append(plain.punctuated(marks).fits(labels, numbering))
       }
     }
   }
 
   guesses.sort_by(found => farthest_from_zero(found.numbers))
   guesses
-}
-
-fn farthest_from_zero(numbers: [Int]) -> u64 {
-  claim every number in numbers { number.abs() <= result }
-  claim numbers.is_empty() or any number in numbers { number.abs() == result }
-
-  var farthest: u64 = 0
-  for done, number in numbers {
-    invariant if done == 0 {
-      farthest == 0
-    } else {
-      any i in 0..done { numbers[i].abs() == farthest }
-    }
-
-    farthest = max(farthest, magnitude(number))
-  }
-
-  farthest
 }
 
 // There's more than one fit only if the first label is ambiguous.
@@ -214,21 +175,6 @@ pub spec fn Guess.reproduces(self, labels: [Str], numbering: Numbering) -> Bool 
   @numbers.size == labels.size
     and (every i, label in labels { @style.label_of(@numbers[i]) == label })
     and every i in 1..@numbers.size { numbering.allows(@numbers[i - 1], @numbers[i]) }
-}
-
-// Whether this is one of the styles, as it is or with a list's punctuation around it.
-pub spec fn Style.is_offered(self, styles: [Style]) -> Bool {
-  any plain in styles {
-    any marks in punctuation { @is_punctuated(plain, marks) }
-  }
-}
-
-spec fn Style.is_punctuated(self, plain: Style, marks: (Text, Text)) -> Bool {
-  @name == plain.name
-    and @own == plain.own
-    and @fallbacks == plain.fallbacks
-    and @prefix == marks.0 + plain.prefix
-    and @suffix == plain.suffix + marks.1
 }
 
 pub spec fn Guess.is_all_fallback(self) -> Bool {

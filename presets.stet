@@ -30,6 +30,19 @@ pub const lower_greek: Style =
 // *, †, ‡, §, ‖, ¶, and then **, ††, ‡‡
 pub const footnotes: Style = preset("footnotes", :symbolic(each_char("*†‡§‖¶")))
 
+// What guessing and recovery try, unless they're offered others. The order settles ties.
+pub const common_styles: List<Style> = [
+  decimal,
+  lower_roman,
+  upper_roman,
+  lower_alpha,
+  upper_alpha,
+  lower_repeated,
+  upper_repeated,
+  lower_greek,
+  footnotes,
+]
+
 // Makes a symbol of each Unicode code point, as in each_char("абв").
 pub fn each_char(text: Str) -> List<Text> { text.char_list().map(char => "{char}") }
 
