@@ -9,6 +9,7 @@ import ./diagrams { Branch, Pool, Slot, State, States, Tree, no_slots, no_states
 import ./notation { Notation, Symbol, Weight }
 import ./proofs/characters
 
+part counting
 part declaring
 part forms
 part gaps

@@ -56,21 +56,11 @@ pub fn Layout.label_items(self, depths: [Size]) -> List<Text> fails LayoutError 
     invariant @can_count(depths, item)
 
     if numbers.get(depth) == Int.max_value() { fail :count_too_large(item) }
-    @count_item(edit numbers, depth)
+    count_item(edit numbers, depth, @start)
     labels.push(@write(numbers))
   }
 
   labels
-}
-
-// Changes one item's numbers to those of the next item. Before the first item, there are none.
-fn Layout.count_item(self, edit numbers: List<Int>, depth: Size) {
-  if numbers.is_empty() {
-    numbers.push(@start)
-    numbers.grow_to(depth + 1, 1)
-  } else {
-    count_item(edit numbers, depth)
-  }
 }
 
 // Returns the label of the item that has these numbers, from the outermost level down.

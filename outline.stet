@@ -174,21 +174,11 @@ fn Tier.may_continue_with(self, char: Str) -> Bool {
 pub fn Outline.label_items(self, depths: [Size]) -> List<Text> {
   var numbers = List<Int>(), labels = List<Text>()
   for depth in depths {
-    count_item(edit numbers, depth)
+    count_item(edit numbers, depth, start: 1)
     labels.push(@write(numbers))
   }
 
   labels
-}
-
-// Changes one item's numbers to those of the next item.
-fn count_item(edit numbers: List<Int>, depth: Size) {
-  if depth < numbers.size {
-    numbers.truncate(depth + 1)
-    numbers[depth] += 1
-  } else {
-    numbers.grow_to(depth + 1, 1)
-  }
 }
 
 fn Outline.style_at(self, depth: Int) -> read Style {

@@ -176,7 +176,7 @@ fn Layout.items_of(self, choices: [Choice]) -> List<Item> {
 
   var items = List<Item>(), numbers = List<Int>()
   for choice in choices {
-    @count_item(edit numbers, choice.depth)
+    count_item(edit numbers, choice.depth, @start)
     items.push(Item { depth: choice.depth, numbers, is_doubtful: choice.is_doubtful })
   }
 
