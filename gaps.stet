@@ -2,9 +2,9 @@
 
 part of counters
 
-fn Style.fits_with_gaps(self, labels: [Str]) -> List<Guess> fails ReadError {
+fn Style.guesses_with_gaps(self, labels: [Str]) -> List<Guess> fails ReadError {
   require labels.size > 0
-  claim if succeeds { @fits_only(result, labels, :with_gaps) }
+  claim if succeeds { @are_own_guesses(result, labels, :with_gaps) }
   claim if succeeds {
     every possible: Guess {
       if possible.style == self and possible.reproduces(labels, :with_gaps) {
@@ -20,7 +20,7 @@ fn Style.fits_with_gaps(self, labels: [Str]) -> List<Guess> fails ReadError {
 
   var guesses = List<Guess>()
   for done, start in choices[0] {
-    invariant @fits_only(guesses, labels, :with_gaps)
+    invariant @are_own_guesses(guesses, labels, :with_gaps)
     invariant every possible: Guess {
       every i in 0..done {
         if possible.style == self

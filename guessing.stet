@@ -75,7 +75,7 @@ pub fn guess(
 
       (before, after) = marks
       if first.bytes.starts_with(before) and first.bytes.ends_with(after) {
-        guesses.append(plain.punctuated(marks).fits(labels, numbering))
+        guesses.append(plain.punctuated(marks).guesses_for(labels, numbering))
       }
     }
   }
@@ -84,10 +84,10 @@ pub fn guess(
   guesses
 }
 
-// There's more than one fit only if the first label is ambiguous.
-fn Style.fits(self, labels: [Str], numbering: Numbering) -> List<Guess> fails ReadError {
+// There's more than one guess only if the first label is ambiguous.
+fn Style.guesses_for(self, labels: [Str], numbering: Numbering) -> List<Guess> fails ReadError {
   require labels.size > 0
-  claim if succeeds { @fits_only(result, labels, numbering) }
+  claim if succeeds { @are_own_guesses(result, labels, numbering) }
   claim if succeeds {
     every possible: Guess {
       if possible.style == self and possible.reproduces(labels, numbering) {
@@ -99,8 +99,8 @@ fn Style.fits(self, labels: [Str], numbering: Numbering) -> List<Guess> fails Re
   claim if fails { fails :too_many_splits and @has_shared_spelling() }
 
   match numbering {
-    :consecutive => @consecutive_fits(labels)
-    :with_gaps => @fits_with_gaps(labels)
+    :consecutive => @consecutive_guesses(labels)
+    :with_gaps => @guesses_with_gaps(labels)
   }
 }
 
@@ -111,9 +111,9 @@ fn Style.can_express_any(self, numbers: [Int]) -> Bool {
   numbers.any(number => @can_express(number))
 }
 
-fn Style.consecutive_fits(self, labels: [Str]) -> List<Guess> fails ReadError {
+fn Style.consecutive_guesses(self, labels: [Str]) -> List<Guess> fails ReadError {
   require labels.size > 0
-  claim if succeeds { @fits_only(result, labels, :consecutive) }
+  claim if succeeds { @are_own_guesses(result, labels, :consecutive) }
   claim if succeeds {
     every possible: Guess {
       if possible.style == self and possible.reproduces(labels, :consecutive) {
@@ -209,7 +209,7 @@ pub spec fn is_no_farther(numbers: [Int], others: [Int]) -> Bool {
 }
 
 // Whether each guess is in this style, and isn't there for its fallback's labels alone.
-spec fn Style.fits_only(self, guesses: [Guess], labels: [Str], numbering: Numbering) -> Bool {
+spec fn Style.are_own_guesses(self, guesses: [Guess], labels: [Str], numbering: Numbering) -> Bool {
   every found in guesses {
     found.reproduces(labels, numbering) and found.style == self and not found.is_all_fallback()
   }

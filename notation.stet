@@ -70,15 +70,19 @@ fn Notation.peel_run(self, number: u64) -> Run? {
   require number > 0
   claim if result is some(run) { run.rest < number }
   claim every room: Int {
-    @fits(number, room)
-      == (result is some(run) and run.repeats <= room and @fits(run.rest, room - run.repeats))
+    @peels_within(number, room)
+      == (result is some(run)
+        and run.repeats <= room
+        and @peels_within(run.rest, room - run.repeats))
   }
 
   peeled = try @peel(number)
   match @kind {
     :positional | :alphabetic => Run { repeats: 1, rest: peeled.rest }
     :symbolic => {
-      prove every room: Int { @fits(number, room) == ((number - 1) / @symbols.size < room) } by {
+      prove every room: Int {
+        @peels_within(number, room) == ((number - 1) / @symbols.size < room)
+      } by {
         marks_repeat(self, number, room)
       }
 
@@ -87,8 +91,8 @@ fn Notation.peel_run(self, number: u64) -> Run? {
     :additive => {
       weight = @weights[peeled.index]
       prove every room: Int {
-        @fits(number, room)
-          == (number / weight <= room and @fits(number % weight, room - number / weight))
+        @peels_within(number, room)
+          == (number / weight <= room and @peels_within(number % weight, room - number / weight))
       } by {
         numeral_repeats(self, number, peeled.index, room)
       }
@@ -108,7 +112,7 @@ pub fn Notation.has_spelling(self, number: u64, max_symbols: Int) -> Bool {
   var left = number, room = max_symbols
   while left > 0 {
     // What's left fits in the room that's left exactly if the whole number fits.
-    invariant @fits(left, room) == @fits(number, max_symbols)
+    invariant @peels_within(left, room) == @peels_within(number, max_symbols)
 
     run = @peel_run(left) else return false
     if i128(run.repeats) > room { return false }
@@ -128,7 +132,7 @@ pub fn Notation.spell(self, number: u64, max_symbols: Int) -> Text? {
 
   var spelling = "", left = number, room = max_symbols
   while left > 0 {
-    invariant @fits(left, room) == @fits(number, max_symbols)
+    invariant @peels_within(left, room) == @peels_within(number, max_symbols)
     invariant @spelled(number) == @join(spelling, @spelled(left))
 
     if room <= 0 { return none }
@@ -193,7 +197,7 @@ pub fn Notation.is_too_long(self, text: [u8], max_symbols: Int) -> Bool {
   if @symbols.any(symbol => text.size <= i128(max_symbols) * symbol.size) { return false }
 
   prove every number: u64 {
-    number == 0 or not @fits(number, max_symbols) or @spelled(number).size < text.size
+    number == 0 or not @peels_within(number, max_symbols) or @spelled(number).size < text.size
   } by {
     spelling_is_short(self, number, max_symbols, max_symbols, text.size)
   }
@@ -247,7 +251,7 @@ pub fn Notation.find(self, text: [u8], largest: u64, max_splits: Size) -> List<u
 
   prove every number: u64 {
     every room: Int {
-      if number <= largest and @fits(number, room) and @spelled(number) == text {
+      if number <= largest and @peels_within(number, room) and @spelled(number) == text {
         partials.has(Partial { size: text.size, number })
       }
     }
@@ -264,7 +268,7 @@ pub fn Notation.find(self, text: [u8], largest: u64, max_splits: Size) -> List<u
 // The claims are written in terms of these definitions, which are never compiled.
 
 pub spec fn Notation.can_spell(self, number: u64, max_symbols: Int) -> Bool {
-  if number == 0 { @zero is not none } else { @fits(number, max_symbols) }
+  if number == 0 { @zero is not none } else { @peels_within(number, max_symbols) }
 }
 
 pub spec fn Notation.spelling_of(self, number: u64) -> [u8] {
@@ -293,10 +297,11 @@ spec fn Notation.peels_away(self, number: u64) -> Bool {
 }
 
 // Whether peeling takes a number down to nothing, with at most `room` symbols.
-spec fn Notation.fits(self, number: u64, room: Int) -> Bool {
+spec fn Notation.peels_within(self, number: u64, room: Int) -> Bool {
   decreases number
 
-  number == 0 or (room > 0 and @peel(number) is some(peeled) and @fits(peeled.rest, room - 1))
+  number == 0
+    or (room > 0 and @peel(number) is some(peeled) and @peels_within(peeled.rest, room - 1))
 }
 
 // The symbols that peeling a number takes off.

@@ -227,8 +227,18 @@ fn Tier.surely_writes_its_range(self) -> Bool {
       @notation.can_spell(magnitude(number), @max_symbols)
     }
   } by {
-    notation.smaller_number_fits(@notation, magnitude(number), magnitude(@range.to), @max_symbols)
-    notation.smaller_number_fits(@notation, magnitude(number), magnitude(@range.from), @max_symbols)
+    notation.smaller_number_is_spelled(
+      @notation,
+      magnitude(number),
+      magnitude(@range.to),
+      @max_symbols,
+    )
+    notation.smaller_number_is_spelled(
+      @notation,
+      magnitude(number),
+      magnitude(@range.from),
+      @max_symbols,
+    )
   }
 
   [@range.from, @range.to].all(end => end == 0 or @can_express(end))

@@ -23,7 +23,7 @@ fn Style.is_written_as(self, number: Int, label: [u8]) -> Bool {
   claim result == (@label_of(number) == label)
 
   if @tier_for(number) is some(tier) {
-    proof notation.spelling_fits_its_size(
+    proof notation.size_is_enough_room(
       tier.notation,
       magnitude(number),
       tier.max_symbols,

@@ -6,7 +6,7 @@ part of notation
 proof fn marks_repeat(notation: Notation, number: u64, room: Int) {
   require notation.kind is :symbolic, number > 0
   decreases number
-  claim notation.fits(number, room) == ((number - 1) / notation.symbols.size < room)
+  claim notation.peels_within(number, room) == ((number - 1) / notation.symbols.size < room)
 
   if notation.peel(number) is some(peeled) and peeled.rest > 0 {
     marks_repeat(notation, peeled.rest, room - 1)
@@ -19,13 +19,13 @@ proof fn numeral_repeats(notation: Notation, number: u64, index: Size, room: Int
   decreases number
 
   spec weight = notation.weights[index]
-  claim notation.fits(number, room)
-    == (number / weight <= room and notation.fits(number % weight, room - number / weight))
+  claim notation.peels_within(number, room)
+    == (number / weight <= room and notation.peels_within(number % weight, room - number / weight))
 
   if number - weight >= weight { numeral_repeats(notation, number - weight, index, room - 1) }
 }
 
-pub proof fn smaller_number_fits(notation: Notation, smaller: u64, larger: u64, room: Int) {
+pub proof fn smaller_number_is_spelled(notation: Notation, smaller: u64, larger: u64, room: Int) {
   require notation.kind is not :additive
   decreases larger
   claim if 0 < smaller <= larger and notation.can_spell(larger, room) {
@@ -35,19 +35,19 @@ pub proof fn smaller_number_fits(notation: Notation, smaller: u64, larger: u64, 
   if 0 < smaller <= larger
       and notation.peel(smaller) is some(less)
       and notation.peel(larger) is some(more) {
-    smaller_number_fits(notation, less.rest, more.rest, room - 1)
+    smaller_number_is_spelled(notation, less.rest, more.rest, room - 1)
   }
 }
 
 // A spelling has no more symbols than bytes.
-pub proof fn spelling_fits_its_size(notation: Notation, number: u64, room: Int, size: Int) {
+pub proof fn size_is_enough_room(notation: Notation, number: u64, room: Int, size: Int) {
   decreases number
   claim if notation.can_spell(number, room) and notation.spelling_of(number).size <= size {
     notation.can_spell(number, size)
   }
 
   if number > 0 and notation.peel(number) is some(peeled) {
-    spelling_fits_its_size(notation, peeled.rest, room - 1, size - 1)
+    size_is_enough_room(notation, peeled.rest, room - 1, size - 1)
   }
 }
 
@@ -94,7 +94,7 @@ proof fn search_reaches(
 
   decreases number
   claim if number <= largest
-      and notation.fits(number, room)
+      and notation.peels_within(number, room)
       and notation.is_innermost(notation.spelled(number), text) {
     any partial in partials {
       partial.number == number and partial.size == notation.spelled(number).size
@@ -117,7 +117,7 @@ proof fn spelling_is_short(
 ) {
   require every symbol in notation.symbols { size > max_symbols * symbol.size }
   decreases number
-  claim if number > 0 and max_symbols > 0 and size >= 0 and notation.fits(number, room) {
+  claim if number > 0 and max_symbols > 0 and size >= 0 and notation.peels_within(number, room) {
     notation.spelled(number).size * max_symbols < room * size
   }
 
