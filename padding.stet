@@ -41,13 +41,6 @@ fn Padding.apply(self, sign: Str, spelling: Str) -> Text {
   sign + @fill.repeat(@width - sign.char_count() - spelling.char_count()) + spelling
 }
 
-// Counts the bytes that start a character. Labels are read as bytes, which have no method for that.
-fn char_count(text: [u8]) -> Int {
-  claim result == text.char_count()
-
-  text.count(byte => not (128 <= byte < 192))
-}
-
 // The claims are written in terms of these definitions, which are never compiled.
 
 spec fn Padding.fill_for(self, plain: [u8]) -> [u8] { @fill.bytes.repeat(@shortfall(plain)) }

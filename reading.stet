@@ -71,10 +71,11 @@ pub fn Style.read(self, label: Str) -> Int fails ReadError {
   }
 
   in_range = numbers.filter(number => @own.range.has(number))
-  only(if in_range.is_empty() { numbers } else { in_range })
+  sole_reading(if in_range.is_empty() { numbers } else { in_range })
 }
 
-fn only(numbers: [Int]) -> Int fails ReadError {
+// Returns a label's number if it has just one, and otherwise says why it can't be read.
+fn sole_reading(numbers: [Int]) -> Int fails ReadError {
   if numbers.is_empty() { fail :not_a_label }
   if numbers.size > 1 { fail :ambiguous(numbers) }
   numbers[0]
@@ -91,7 +92,7 @@ pub fn Style.readings(self, label: Str) -> List<Int> fails ReadError {
   claim if fails { fails :too_many_splits and @has_shared_spelling() }
 
   bare = @unwrap(label) else return []
-  @with_label(@candidates(bare), label)
+  @keep_written_as(@candidates(bare), label)
 }
 
 // Returns the counter inside a label, or none if it doesn't have the style's wrapping.
@@ -105,7 +106,7 @@ fn Style.unwrap(self, label: Str) -> [u8]? {
 }
 
 // Returns the candidates that are written as exactly this label.
-fn Style.with_label(self, candidates: [Int], label: Str) -> List<Int> {
+fn Style.keep_written_as(self, candidates: [Int], label: Str) -> List<Int> {
   claim every number: Int {
     result.has(number) == (candidates.has(number) and @label_of(number) == label)
   }
@@ -209,7 +210,7 @@ fn Style.own_readings(self, label: Str) -> List<Int>? {
     if @own.range.has(number) and @bare_label_of(number) == bare { numbers.has(number) }
   }
 
-  @with_label(in_order(numbers), label)
+  @keep_written_as(in_order(numbers), label)
 }
 
 // Whether no number of the range but zero goes to the fallback. A larger number never takes fewer
@@ -254,10 +255,12 @@ fn Tier.candidates(self, text: [u8]) -> List<Int> fails ReadError {
   claim if fails { fails :too_many_splits and @has_shared_spelling() }
 
   var numbers = List<Int>()
-  if @range.to >= 0 { numbers = @find_after_fill(text, 1, magnitude(@range.to)) }
+  if @range.to >= 0 {
+    numbers = @numbers_spelled_after_fill(text, 1, magnitude(@range.to))
+  }
 
   if @range.from < 0 and text.strip_prefix(@negative) is some(unsigned) {
-    numbers.extend(@find_after_fill(unsigned, -1, magnitude(@range.from)))
+    numbers.extend(@numbers_spelled_after_fill(unsigned, -1, magnitude(@range.from)))
   }
 
   numbers
@@ -265,7 +268,8 @@ fn Tier.candidates(self, text: [u8]) -> List<Int> fails ReadError {
 
 // Returns the numbers of one sign whose magnitudes are spelled as the text, after any fill. The
 // fill may also be a symbol, or the start of one, so this tries each place where it could end.
-fn Tier.find_after_fill(self, text: [u8], sign: Int, largest: u64) -> List<Int> fails ReadError {
+fn Tier.numbers_spelled_after_fill(self, text: [u8], sign: Int, largest: u64) -> List<Int>
+    fails ReadError {
   proved require sign == 1 or sign == -1, largest <= @largest_magnitude()
   claim if succeeds {
     every number: Int {
@@ -275,7 +279,7 @@ fn Tier.find_after_fill(self, text: [u8], sign: Int, largest: u64) -> List<Int> 
 
   claim if fails { fails :too_many_splits and @has_shared_spelling() }
 
-  var numbers = @find(text, sign, largest)
+  var numbers = @numbers_spelled_as(text, sign, largest)
   padding = @padding else return numbers
 
   prove every number: Int {
@@ -300,7 +304,7 @@ fn Tier.find_after_fill(self, text: [u8], sign: Int, largest: u64) -> List<Int> 
       }
     }
 
-    numbers.extend(@find(shorter, sign, largest))
+    numbers.extend(@numbers_spelled_as(shorter, sign, largest))
     rest = shorter
   }
 
@@ -308,7 +312,7 @@ fn Tier.find_after_fill(self, text: [u8], sign: Int, largest: u64) -> List<Int> 
 }
 
 // Returns the numbers of one sign whose magnitudes are spelled as the text.
-fn Tier.find(self, text: [u8], sign: Int, largest: u64) -> List<Int> fails ReadError {
+fn Tier.numbers_spelled_as(self, text: [u8], sign: Int, largest: u64) -> List<Int> fails ReadError {
   proved require sign == 1 or sign == -1, largest <= @largest_magnitude()
   claim if succeeds {
     every number: Int {
@@ -335,6 +339,13 @@ fn Tier.find(self, text: [u8], sign: Int, largest: u64) -> List<Int> fails ReadE
   }
 
   numbers
+}
+
+// Counts the bytes that start a character. Labels are read as bytes, which have no method for that.
+fn char_count(text: [u8]) -> Int {
+  claim result == text.char_count()
+
+  text.count(byte => not (128 <= byte < 192))
 }
 
 // The claims are written in terms of these definitions, which are never compiled.
