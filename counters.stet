@@ -27,6 +27,7 @@ part proofs/padding
 part proofs/search
 part reading
 part recovering
+part rescue
 part search
 part writing
 

@@ -1,4 +1,4 @@
-// Turns a label back into a number.
+// Turns a label back into a number. If the search for it gives up, rescue.stet has a second try.
 
 part of counters
 
@@ -63,9 +63,7 @@ pub fn Style.read(self, label: Str) -> Int fails ReadError {
   claim never fails :levels_run_together(_)
 
   numbers = @readings(label) catch problem {
-    // The search may have given up over numbers outside the range, and those don't matter if one
-    // inside it has this label.
-    inside = @readings_in_range(label) else fail problem
+    inside = @rescue_readings(label) else fail problem
     if inside.is_empty() { fail problem }
     inside
   }
@@ -172,77 +170,6 @@ fn in_order(take numbers: List<Int>) -> List<Int> {
   numbers.sort()
   numbers.dedup()
   numbers
-}
-
-// Returns the numbers of the range that have this label, without searching a fallback. Returns none
-// if that can't be done within max_splits.
-fn Style.readings_in_range(self, label: Str) -> List<Int>? {
-  claim if result is some(numbers) { @are_readings_in_range(numbers, label) }
-  claim if @own.can_be_read_alone() { result is not none }
-
-  if @own_readings(label) is some(numbers) { return numbers }
-
-  range = @own.range
-  if i128(range.to) - range.from > @own.max_splits { return none }
-
-  var numbers = List<Int>()
-  for number in range.from..=range.to {
-    if @is_written_as(number, label) { numbers.push(number) }
-  }
-
-  numbers
-}
-
-// Searches the style's own symbols alone. Returns none if that gives up or could miss a number.
-fn Style.own_readings(self, label: Str) -> List<Int>? {
-  claim if result is some(numbers) { @are_readings_in_range(numbers, label) }
-  claim if @own.notation.kind is not :additive and @own.writes_its_range() {
-    result is not none or @own.has_shared_spelling()
-  }
-
-  if not @own.surely_writes_its_range() { return none }
-
-  bare = @unwrap(label) else return List<Int>()
-  var numbers = @own.candidates(bare) catch _ { return none }
-  numbers.push(0)
-  numbers.retain(number => @own.range.has(number))
-  prove every number: Int {
-    if @own.range.has(number) and @bare_label_of(number) == bare { numbers.has(number) }
-  }
-
-  @keep_written_as(in_order(numbers), label)
-}
-
-// Whether no number of the range but zero goes to the fallback. A larger number never takes fewer
-// digits, letters or marks, so the ends settle that. They don't for numerals.
-fn Tier.surely_writes_its_range(self) -> Bool {
-  claim result == (@notation.kind is not :additive and @writes_its_range())
-
-  if @notation.kind is :additive { return false }
-
-  // Each end vouches for the numbers on its side of zero.
-  prove every number: Int {
-    if (0 < number <= @range.to and @notation.can_spell(magnitude(@range.to), @max_symbols))
-        or (@range.from <= number < 0
-          and @notation.can_spell(magnitude(@range.from), @max_symbols)) {
-      @notation.can_spell(magnitude(number), @max_symbols)
-    }
-  } by {
-    notation.smaller_number_is_spelled(
-      @notation,
-      magnitude(number),
-      magnitude(@range.to),
-      @max_symbols,
-    )
-    notation.smaller_number_is_spelled(
-      @notation,
-      magnitude(number),
-      magnitude(@range.from),
-      @max_symbols,
-    )
-  }
-
-  [@range.from, @range.to].all(end => end == 0 or @can_express(end))
 }
 
 fn Tier.candidates(self, text: [u8]) -> List<Int> fails ReadError {
@@ -367,22 +294,6 @@ pub spec fn Style.is_ambiguous(self, written: Int) -> Bool {
 // Whether the style or one of its fallbacks has symbols that can run together in two ways.
 pub spec fn Style.has_shared_spelling(self) -> Bool {
   @own.has_shared_spelling() or any tier in @fallbacks { tier.has_shared_spelling() }
-}
-
-spec fn Style.are_readings_in_range(self, numbers: [Int], label: Str) -> Bool {
-  is_rising(numbers) and every number: Int {
-    numbers.has(number) == (@own.range.has(number) and @label_of(number) == label)
-  }
-}
-
-// Whether the range's labels can be told apart without searching a fallback, or giving up.
-spec fn Tier.can_be_read_alone(self) -> Bool {
-  @range.to - @range.from <= @max_splits
-    or (@notation.kind is not :additive and @writes_its_range() and not @has_shared_spelling())
-}
-
-spec fn Tier.writes_its_range(self) -> Bool {
-  every number in @range.from..=@range.to { number == 0 or @expresses(number) }
 }
 
 spec fn Tier.has_shared_spelling(self) -> Bool {
