@@ -102,7 +102,14 @@ pub fn Pool.span(self, states: States) -> Span? {
 // steps, since it's only for reading out the answer once the search is over. That walks two sets
 // once each, and their branches were charged for when they were made.
 pub fn Pool.first_branches(self, states: States) -> List<Branch> {
-  @uncharged_tails(states).filter_map(tail => @branch(tail))
+  tails = @uncharged_tails(states)
+  var branches = List<Branch>()
+  branches.reserve(tails.size)
+  for tail in tails {
+    if @branch(tail) is some(branch) { branches.push(branch) }
+  }
+
+  branches
 }
 
 // Returns the set, its `others`, their `others` and so on, down to `no_slots` or `no_states`.

@@ -73,8 +73,7 @@ pub fn guess(
         }
       }
 
-      (before, after) = marks
-      if first.bytes.starts_with(before) and first.bytes.ends_with(after) {
+      if first.bytes.starts_with(marks.0) and first.bytes.ends_with(marks.1) {
         guesses.append(plain.punctuated(marks).guesses_for(labels, numbering))
       }
     }

@@ -14,7 +14,7 @@ const punctuation: List<(Text, Text)> = [
 ]
 
 // Returns the style with a list's punctuation outside its own wrapping.
-fn Style.punctuated(self, marks: (Text, Text)) -> Style {
+inline fn Style.punctuated(self, marks: (Text, Text)) -> Style {
   claim result.is_punctuated(self, marks)
 
   @wrapped(marks.0 + @prefix, @suffix + marks.1)

@@ -151,9 +151,9 @@ fn Search.likeliest_outermost(self, last_states: States, count: Size) -> Branch 
 
 // Returns each number that the document could start at, in this slot's form.
 fn Search.starts_like(self, outermost: Slot, first_states: States) -> List<Int> {
-  @pool.first_branches(first_states)
-    .filter(branch => branch.slot.form == outermost.form)
-    .map(branch => branch.slot.number)
+  @pool.first_branches(first_states).filter_map(branch => {
+    if branch.slot.form == outermost.form { branch.slot.number } else { none }
+  })
 }
 
 fn start_of(slot: Slot, count: Size) -> Int {
