@@ -26,6 +26,6 @@ None.
 - Guesses that tie keep the order of the styles.
 - In `label_items`, a level that's skipped counts as having had its first item. For a layout's outermost level, that's the item numbered `start`.
 - An outline writes no numbers as "", which it doesn't read back.
-- Recovery only searches for the readings of the first label, as a consecutive guess does. So no later label can make it fail with `:too_many_splits`.
+- A consecutive guess only searches for the readings of the first label, as recovery does. So no later label can make either fail with `:too_many_splits`.
 - If recovery reaches `max_steps` before it reaches a slip, it gives up, and doesn't report the slip.
 - If nestings tie on their depths, their distance from zero and all of their styles, the outermost level takes the punctuation that guessing tries first, and then the lower start.
