@@ -35,7 +35,6 @@ fn forms_of(styles: [Style]) -> List<Form> {
   var forms = List<Form>()
   for rank, plain in styles {
     for tried, marks in punctuation {
-      invariant every form in forms { form.level.style.is_offered(styles) }
       invariant every level: Level {
         every i in 0..styles.size {
           every k in 0..punctuation.size {

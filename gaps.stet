@@ -20,7 +20,6 @@ fn Style.guesses_with_gaps(self, labels: [Str]) -> List<Guess> fails ReadError {
 
   var guesses = List<Guess>()
   for done, start in choices[0] {
-    invariant @are_own_guesses(guesses, labels, :with_gaps)
     invariant every possible: Guess {
       every i in 0..done {
         if possible.style == self

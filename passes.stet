@@ -34,6 +34,8 @@ fn Search.follow_labels(edit self, labels: [Str], styles: [Style]) -> List<State
   for index, label in labels {
     invariant @extends(old self) and reached.size == index
     invariant @keeps_item(states, labels, styles, max(index - 1, 0))
+
+    // No earlier label lost a nesting either.
     invariant every i, each in reached { @keeps_item(each, labels, styles, i) }
 
     if index > 0 {
