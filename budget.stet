@@ -22,6 +22,7 @@ pub data OutOfSteps {}
 
 // `spare` is what's left of max_steps, and `free` is what's left for the current label.
 pub type Budget { pub readonly is_limited: Bool, spare: Size, free: Int = 0 } where free >= 0
+  claim every method { @is_limited == old @is_limited }
 
 pub fn Budget.limited(max_steps: Size) -> Budget {
   claim result.is_limited
