@@ -231,8 +231,8 @@ Stet's compiler proves these for every style, padded or not, and every number an
 - If a document is refused at a label, no nesting fits the labels up to and including that one. It's called `:empty` exactly when it is.
 - There's an item for each label, and one that isn't doubtful has the same depth in every nesting that fits.
 
-**Checked on every call**
-- Recovery checks that its layout gives back every label from its depths, and would panic sooner than return anything else. Reading is strict because it writes the number again.
+**Where the proofs rest on a check at run time**
+- Every recovery checks that its layout gives back every label from its depths, and would panic sooner than return anything else. Reading is strict because every call writes the number again.
 - No index or sum is out of range, unless an outline counts past the largest Int. That's checked at run time, as are a few facts that recovery relies on, such as that its search leaves it a nesting to choose.
 
 ## What's only tested
